@@ -1,0 +1,137 @@
+// Solves least-squares problems, and leaves out each column that earlier ones imply.
+
+import math
+import ./householder { Reflection, Triangle, back_substitute }
+
+// A column is implied by others if changing each of them by this share of its length would make
+// that exactly so. It allows for rounding here, and for data that was saved with 15 digits.
+const tolerance = 2e-14
+
+pub data Entry { column: Size, value: F64 }
+
+// A matrix with the same number of entries in each row, and zeros elsewhere. Entries are finite,
+// and a row names a column at most once.
+pub data Matrix { width: Size, row_size: Size, entries: List<Entry> = [] }
+
+pub fn Matrix.row(self, index: Size) -> [Entry] { @entries.chunk(index, @row_size) }
+
+// Each column is divided by 2^exponent, which is exact, so that no square overflows or underflows.
+type Column = kept(position: Size, exponent: Int) | implied | empty
+
+// How a column is made from the kept ones before it, and how far rounding could leave it off.
+type Combination { weights: List<F64>, slack: F64 }
+
+// The QR factoring of the scaled columns that have been kept so far, which are counted by position.
+type Basis { reflections: List<Reflection> = [], triangle: Triangle = [], lengths: List<F64> = [] }
+
+// A column's part along each of a basis's orthogonal directions, and the length of what's left.
+type Projection { along: List<F64>, rest: List<F64>, length: F64, combination: Combination }
+
+fn length_of(xs: [F64]) -> F64 { math.dot(xs, xs).sqrt() }
+
+fn Basis.project(self, column: [F64]) -> Projection {
+  var along = copy column
+  for k, reflection in @reflections { reflection.apply(edit along[k], edit along[k + 1..]) }
+  rest = along.split_off(@reflections.size)
+
+  // Rounding grows with the columns that are combined, and not only with their result. A duration
+  // is implied by its start and end, though it may be a billion times smaller than they are.
+  weights = back_substitute(@triangle, along)
+  length = length_of(column)
+  slack = tolerance * (length + @combined_length(weights))
+  Projection { along, rest, length, combination: Combination { weights, slack } }
+}
+
+fn Basis.combined_length(self, weights: [F64]) -> F64 {
+  math.sum_of_pairs(weights, @lengths, (weight, length) => weight.abs() * length)
+}
+
+fn Projection.is_implied(self) -> Bool { length_of(@rest) <= @combination.slack }
+
+fn Basis.add(edit self, projection: Projection) {
+  var diagonal = projection.rest[0]
+  @reflections.push(Reflection.clearing(edit diagonal, projection.rest[1..]))
+  @triangle.push(projection.along + [diagonal])
+  @lengths.push(projection.length)
+}
+
+pub type Solution {
+  columns: List<Column>,
+  basis: Basis,
+  outcome: Projection,
+  outcome_exponent: Int,
+  // The length of the residuals. It's exactly 0 if they're only rounding error.
+  pub readonly residual_length: F64,
+}
+
+// Finds the coefficients that bring the matrix's rows closest to the outcomes.
+pub fn solve(matrix: Matrix, outcomes: [F64]) -> Solution {
+  require matrix.entries.size == outcomes.size * matrix.row_size
+
+  exponents = column_exponents(matrix)
+  outcome_exponent = (outcomes.map(y => y.abs()).max() else 0.0).frexp().1
+  reduced = reduce(matrix, exponents, outcomes.map(y => y.ldexp(-outcome_exponent)))
+
+  var columns = List<Column>(), basis = Basis {}, slot = 0
+  for column_exponent in exponents {
+    exponent = column_exponent else {
+      columns.push(:empty)
+      continue
+    }
+
+    projection = basis.project(reduced[slot])
+    slot += 1
+
+    // As many kept columns as rows imply every other column, whatever rounding has left of it.
+    if basis.lengths.size == outcomes.size or projection.is_implied() {
+      columns.push(:implied)
+    } else {
+      columns.push(:kept(basis.lengths.size, exponent))
+      basis.add(projection)
+    }
+  }
+
+  outcome = basis.project(reduced[slot])
+  is_exact = basis.lengths.size == outcomes.size or outcome.is_implied()
+  residual_length = if is_exact { 0.0 } else { length_of(outcome.rest).ldexp(outcome_exponent) }
+  Solution { columns, basis, outcome, outcome_exponent, residual_length }
+}
+
+// Returns the power of two that's just above each column's entries, or none if they're all zero.
+fn column_exponents(matrix: Matrix) -> List<Int?> {
+  var largest = List.filled(matrix.width, 0.0)
+  for entry in matrix.entries {
+    largest[entry.column] = max(largest[entry.column], entry.value.abs())
+  }
+
+  largest.map(x => if x > 0.0 { some(x.frexp().1) } else { none })
+}
+
+// Returns the triangle for the scaled columns that aren't empty, and then the outcomes. Most
+// columns of an interaction can be empty, and this way they cost next to nothing.
+fn reduce(matrix: Matrix, exponents: [Int?], scaled_outcomes: [F64]) -> Triangle {
+  var slots = List<Size>(), occupied = 0
+  for exponent in exponents {
+    slots.push(occupied)
+    if exponent is not none { occupied += 1 }
+  }
+
+  householder.reduce(scaled_outcomes.size, occupied + 1, (start, end) => {
+    var block = List.filled(occupied, List.filled(end - start, 0.0))
+    for row in start..end {
+      for entry in matrix.row(row) {
+        exponent = exponents[entry.column] else continue
+        block[slots[entry.column]][row - start] = entry.value.ldexp(-exponent)
+      }
+    }
+
+    block.push(scaled_outcomes[start..end])
+    block
+  })
+}
+
+// Returns a column's coefficient, or none if it was left out.
+pub fn Solution.coefficient(self, column: Size) -> F64? {
+  :kept(position, exponent) = @columns[column] else return none
+  @outcome.combination.weights[position].ldexp(@outcome_exponent - exponent)
+}
