@@ -1,0 +1,51 @@
+// How the caller's records are read, and what can be wrong with one.
+
+pub type Value = number(F64) | category(Text) | missing
+
+// A type whose fields a model can read by name.
+pub trait Record {
+  // Returns none if there's no such field, and :missing if this record has no value for it.
+  field(self, name: Str) -> Value? uses nothing
+}
+
+// A record for data that has no type of its own, such as a file whose columns aren't known ahead.
+pub data Row { values: Map<Text, Value> }
+
+pub fn Row.new(values: [(Text, Value)]) -> Row { Row { values: Map.of_pairs(values) } }
+
+pub Row is Record {
+  fn field(self, name: Str) -> Value? { try @values.get(name) }
+}
+
+pub type RecordProblem =
+  | no_such_field(field: Text)
+  | not_a_number(field: Text)
+  | not_a_category(field: Text)
+  | not_finite(field: Text)
+
+pub RecordProblem is Shown {
+  fn text(self) -> Text {
+    match self {
+      :no_such_field(field) => "there's no field named \"{field}\""
+      :not_a_number(field) => "{field} is used as a number, but holds a category"
+      :not_a_category(field) => "{field} is used as a category, but holds a number"
+      :not_finite(field) => "{field} isn't a finite number"
+    }
+  }
+}
+
+pub type Kind = numeric | categorical
+
+// A field, and how a model uses it.
+pub data Variable { field: Text, kind: Kind }
+
+// Returns the record's value for a variable, which is missing or else of the variable's kind.
+pub fn read_value(record: any Record, variable: Variable) -> Value fails RecordProblem {
+  value = record.field(variable.field) else fail :no_such_field(variable.field)
+  match value {
+    :number(_) if variable.kind == :categorical => fail :not_a_category(variable.field)
+    :number(x) if not x.is_finite() => fail :not_finite(variable.field)
+    :category(_) if variable.kind == :numeric => fail :not_a_number(variable.field)
+    else => value
+  }
+}
