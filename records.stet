@@ -22,6 +22,8 @@ pub type RecordProblem =
   | not_a_number(field: Text)
   | not_a_category(field: Text)
   | not_finite(field: Text)
+  | missing(field: Text)
+  | unseen_category(field: Text, category: Text)
 
 pub RecordProblem is Shown {
   fn text(self) -> Text {
@@ -30,6 +32,8 @@ pub RecordProblem is Shown {
       :not_a_number(field) => "{field} is used as a number, but holds a category"
       :not_a_category(field) => "{field} is used as a category, but holds a number"
       :not_finite(field) => "{field} isn't a finite number"
+      :missing(field) => "{field} is missing"
+      :unseen_category(field, category) => "{field} \"{category}\" was never seen in fitting"
     }
   }
 }

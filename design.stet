@@ -1,0 +1,100 @@
+// Expands terms into labeled columns, and turns a record into a row of those columns.
+
+import ./numeric/least_squares { Entry }
+import ./records { Record, RecordProblem, Variable, read_value }
+import ./terms { Term }
+
+pub const intercept_label = "(intercept)"
+
+// A variable, and the place of each of its categories in sorted order. A numeric one has none.
+type Factor { variable: Variable, places: Map<Text, Size> }
+
+// A term's columns are first_column..first_column + width. Its last factor varies fastest.
+pub type Expansion {
+  pub readonly name: Text,
+  pub readonly first_column: Size,
+  pub readonly width: Size,
+  factors: List<Factor>,
+}
+
+// Column 0 is the intercept, and each term's columns follow in order.
+pub type Design { pub readonly terms: List<Expansion>, pub readonly labels: List<Text> }
+
+// `categories` has the values that were seen for each categorical field. Returns none if there
+// would be more than max_columns, which is found before any label is made.
+pub fn Design.new(terms: [Term], categories: Map<Text, Set<Text>>, max_columns: Size) -> Design? {
+  if max_columns == 0 { return none }
+
+  var expansions = List<Expansion>(), columns = 1
+  for term in terms {
+    factors = term.factors.map(variable => Factor(variable, categories))
+    var width = 1
+    for factor in factors { width = try width.checked_mul(factor.width()) }
+    if width > max_columns - columns { return none }
+    expansions.push(Expansion { name: term.name(), first_column: columns, width, factors })
+    columns += width
+  }
+
+  var labels: List<Text> = [intercept_label]
+  for expansion in expansions { labels.append(expansion.labels()) }
+  Design { terms: expansions, labels }
+}
+
+fn Factor.new(variable: Variable, categories: Map<Text, Set<Text>>) -> Factor {
+  var places = Map<Text, Size>()
+  if categories.get(variable.field) is some(seen) {
+    for place, category in seen.keys().sorted() { places[category] = place }
+  }
+
+  Factor { variable, places }
+}
+
+fn Factor.width(self) -> Size {
+  match @variable.kind {
+    :numeric => 1
+    :categorical => @places.size
+  }
+}
+
+fn Factor.labels(self) -> List<Text> {
+  match @variable.kind {
+    :numeric => [@variable.field]
+    :categorical => @places.keys().map(category => "{@variable.field}[{category}]")
+  }
+}
+
+fn Expansion.labels(self) -> List<Text> {
+  var labels: List<Text> = [""]
+  for index, factor in @factors {
+    separator = if index == 0 { "" } else { ":" }
+    parts = factor.labels()
+    labels = labels.flat_map(start => parts.map(part => "{start}{separator}{part}"))
+  }
+
+  labels
+}
+
+// Returns one entry for the intercept and one for each term. The record's other columns are zero.
+pub fn Design.row(self, record: any Record) -> List<Entry> fails RecordProblem {
+  var entries: List<Entry> = [Entry { column: 0, value: 1.0 }]
+  for term in @terms { entries.push(term.entry(record)) }
+  entries
+}
+
+fn Expansion.entry(self, record: any Record) -> Entry fails RecordProblem {
+  var offset = 0, product = 1.0
+  for factor in @factors {
+    field = factor.variable.field
+    match read_value(record, factor.variable) {
+      :number(x) => product *= x
+      :category(category) => {
+        place = factor.places.get(category) else fail :unseen_category(field, category)
+        offset = offset * factor.places.size + place
+      }
+      :missing => fail :missing(field)
+    }
+  }
+
+  if not product.is_finite() { fail :not_finite(@name) }
+  Entry { column: @first_column + offset, value: product }
+}
