@@ -1,5 +1,5 @@
 import ./records { Row, Value }
-import ./terms { categorical, interaction, numeric }
+import ./linfit { categorical, interaction, numeric }
 
 fn design_of(terms: [Term], max_columns: Size = 100) -> Design? {
   var categories = Map<Text, Set<Text>>()

@@ -3,18 +3,11 @@
 import ./records { Variable }
 
 // The product of one or more variables.
-pub type Term { pub readonly factors: List<Variable> }
+pub type Term { internal factors: List<Variable> }
 
-// A quantity, which gets one column.
-pub fn numeric(field: Str) -> Term { Term { factors: [Variable { field, kind: :numeric }] } }
+internal fn Term.of_variable(take variable: Variable) -> Term { Term { factors: [variable] } }
 
-// A category, which gets an indicator column for each value that it has in the usable records.
-pub fn categorical(field: Str) -> Term {
-  Term { factors: [Variable { field, kind: :categorical }] }
-}
-
-// The product of each column of one term with each column of another. Either may be an interaction.
-pub fn interaction(a: Term, b: Term) -> Term { Term { factors: a.factors + b.factors } }
+internal fn Term.times(self, other: Term) -> Term { Term { factors: @factors + other.factors } }
 
 // The term's fields, as in "size:region".
 pub fn Term.name(self) -> Text { @factors.map(factor => factor.field).join(":") }

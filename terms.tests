@@ -1,3 +1,5 @@
+import ./linfit { categorical, interaction, numeric }
+
 test "an interaction is named for its fields, in order" {
   size_by_region = interaction(numeric("size"), categorical("region"))
   expect numeric("size").name() == "size"

@@ -62,6 +62,7 @@ pub type Solution {
   outcome_exponent: Int,
   // The length of the residuals. It's exactly 0 if they're only rounding error.
   pub readonly residual_length: F64,
+  pub readonly residual_df: Size,
 }
 
 // Finds the coefficients that bring the matrix's rows closest to the outcomes.
@@ -92,9 +93,10 @@ pub fn solve(matrix: Matrix, outcomes: [F64]) -> Solution {
   }
 
   outcome = basis.project(reduced[slot])
-  is_exact = basis.lengths.size == outcomes.size or outcome.is_implied()
+  residual_df = outcomes.size - basis.lengths.size
+  is_exact = residual_df == 0 or outcome.is_implied()
   residual_length = if is_exact { 0.0 } else { length_of(outcome.rest).ldexp(outcome_exponent) }
-  Solution { columns, basis, outcome, outcome_exponent, residual_length }
+  Solution { columns, basis, outcome, outcome_exponent, residual_length, residual_df }
 }
 
 // Returns the power of two that's just above each column's entries, or none if they're all zero.

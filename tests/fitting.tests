@@ -1,0 +1,71 @@
+import linfit { categorical, fit, interaction, numeric }
+import ./samples { agrees, estimate, longley_model, plant_model, plants, redundant, rows }
+
+test "Longley's coefficients are the certified ones" {
+  model = longley_model()
+  expect agrees(estimate(model, "(intercept)"), -3482258.63459582)
+  expect agrees(estimate(model, "prices"), 15.0618722713733)
+  expect agrees(estimate(model, "gnp"), -0.0358191792925910)
+  expect agrees(estimate(model, "unemployed"), -2.02022980381683)
+  expect agrees(estimate(model, "forces"), -1.03322686717359)
+  expect agrees(estimate(model, "population"), -0.0511041056535807)
+  expect agrees(estimate(model, "year"), 1829.15146461355)
+  expect model.residual_df == 9
+}
+
+test "the last category is redundant, and the others are measured from it" {
+  model = plant_model()
+  expect redundant(model) == ["group[trt2]"]
+  expect agrees(estimate(model, "(intercept)"), 5.526)
+  expect agrees(estimate(model, "group[ctrl]"), 5.032 - 5.526)
+  expect agrees(estimate(model, "group[trt1]"), 4.661 - 5.526)
+  expect model.residual_df == 27 and model.column("group") is none
+}
+
+test "with no terms, the intercept is the mean" {
+  expect agrees(estimate(fit(plants(), "weight", []), "(intercept)"), 5.073)
+}
+
+test "whichever of two equivalent terms comes first survives" {
+  data = rows("y feet inches\n1 1 12\n3 2 24\n4 4 48")
+  expect redundant(fit(data, "y", [numeric("feet"), numeric("inches")])) == ["inches"]
+  expect redundant(fit(data, "y", [numeric("inches"), numeric("feet")])) == ["feet"]
+
+  twice = fit(data, "y", [numeric("feet"), numeric("feet")])
+  expect twice.columns.map(column => column.is_redundant()) == [false, false, true]
+}
+
+test "a combination that never occurs still has its column, which is redundant" {
+  data = rows("y a b\n1 p u\n2 p v\n4 q u\n5 q u")
+  model = fit(data, "y", [interaction(categorical("a"), categorical("b"))])
+  expect model.columns.size == 5 and redundant(model) == ["a[q]:b[u]", "a[q]:b[v]"]
+  expect model.residual_df == 1
+}
+
+test "a record is skipped only for a field that's used, and its category gets no column" {
+  data = rows("y x g note\n1 1 a ?\n? 2 b ok\n3 ? c ok\n4 4 ? ok\n5 6 a ok\n7 7 a ?")
+  model = fit(data, "y", [numeric("x"), categorical("g")])
+  expect model.skipped == [1, 2, 3] and model.usable_rows == 3 and model.residual_df == 1
+  expect model.columns.map(column => column.label) == ["(intercept)", "x", "g[a]"]
+}
+
+test "with more columns than rows, the first ones are kept" {
+  model = fit(rows("y a b c\n1 2 3 5\n7 11 13 4"), "y", [numeric("a"), numeric("b"), numeric("c")])
+  expect redundant(model) == ["b", "c"] and model.residual_df == 0
+}
+
+test "a bad record is refused by position and field, even if it would be skipped" {
+  data = rows("y x\n1 2\n? big")
+  expect fit(data, "y", [numeric("x")]) fails :bad_record(1, :not_a_number("x"))
+  expect fit(data, "z", []) fails :bad_record(0, :no_such_field("z"))
+
+  square = interaction(numeric("x"), numeric("x"))
+  expect fit(rows("y x\n? 1\n1 1e200"), "y", [square]) fails :bad_record(1, :not_finite("x:x"))
+}
+
+test "a model that can't be fitted is refused" {
+  expect fit(rows("y"), "y", []) fails :no_usable_records
+  expect fit(rows("y\n?"), "y", []) fails :no_usable_records
+  expect fit(plants(), "weight", [categorical("group")], max_columns: 3) fails :too_many_columns(3)
+  expect fit(rows("y x\n0 0\n1e100 1e-250"), "y", [numeric("x")]) fails :overflow
+}

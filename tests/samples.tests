@@ -1,0 +1,84 @@
+// Data sets and helpers that several test files share.
+
+import linfit { Model, Record, Row, Value }
+
+// Makes a record from each line after the first, which names the fields. A ? is a missing value.
+pub fn rows(text: Str) -> List<Row> {
+  lines = text.lines()
+  names = lines[0].words().list()
+  lines[1..].map(line => {
+    var row = Row([])
+    for index, word in line.words().list() { row.values[names[index]] = value_of(word) }
+    row
+  })
+}
+
+fn value_of(word: Str) -> Value {
+  if word == "?" { return :missing }
+  if word.to_float() is some(x) { :number(x) } else { :category(word) }
+}
+
+// Whether a figure is there, and agrees with the expected one to this share of its size.
+pub fn agrees(actual: F64?, expected: F64, share: F64 = 1e-10) -> Bool {
+  actual is some(x) and x.is_near(expected, share * expected.abs())
+}
+
+pub fn estimate(model: Model, label: Str) -> F64? {
+  (try (try model.column(label)).coefficient).estimate
+}
+
+pub fn redundant(model: Model) -> List<Text> {
+  model.columns.filter(column => column.is_redundant()).map(column => column.label)
+}
+
+// Longley's employment data, whose columns are nearly dependent. NIST certifies its results.
+pub const longley = """
+  employed prices gnp unemployed forces population year
+  60323 83.0 234289 2356 1590 107608 1947
+  61122 88.5 259426 2325 1456 108632 1948
+  60171 88.2 258054 3682 1616 109773 1949
+  61187 89.5 284599 3351 1650 110929 1950
+  63221 96.2 328975 2099 3099 112075 1951
+  63639 98.1 346999 1932 3594 113270 1952
+  64989 99.0 365385 1870 3547 115094 1953
+  63761 100.0 363112 3578 3350 116219 1954
+  66019 101.2 397469 2904 3048 117388 1955
+  67857 104.6 419180 2822 2857 118734 1956
+  68169 108.4 442769 2936 2798 120445 1957
+  66513 110.8 444546 4681 2637 121950 1958
+  68655 112.6 482704 3813 2552 123366 1959
+  69564 114.2 502601 3931 2514 125368 1960
+  69331 115.7 518173 4806 2572 127852 1961
+  70551 116.9 554894 4007 2827 130081 1962
+  """
+
+pub fn longley_model() -> Model {
+  fields = ["prices", "gnp", "unemployed", "forces", "population", "year"]
+  linfit.fit(rows(longley), "employed", fields.map(field => linfit.numeric(field)))
+}
+
+pub data Plant { weight: F64, group: Text }
+
+pub Plant is Record {
+  fn field(self, name: Str) -> Value? {
+    match name {
+      "weight" => :number(@weight)
+      "group" => :category(@group)
+      else => none
+    }
+  }
+}
+
+// Dobson's plant weights, which R ships as PlantGrowth.
+pub fn plants() -> List<Plant> {
+  control = [4.17, 5.58, 5.18, 6.11, 4.50, 4.61, 5.17, 4.53, 5.33, 5.14]
+  first = [4.81, 4.17, 4.41, 3.59, 5.87, 3.83, 6.03, 4.89, 4.32, 4.69]
+  second = [6.31, 5.12, 5.54, 5.50, 5.37, 5.29, 4.92, 6.15, 5.80, 5.26]
+  control.map(weight => Plant { weight, group: "ctrl" })
+    + first.map(weight => Plant { weight, group: "trt1" })
+    + second.map(weight => Plant { weight, group: "trt2" })
+}
+
+pub fn plant_model() -> Model {
+  linfit.fit(plants(), "weight", [linfit.categorical("group")])
+}
