@@ -7,6 +7,7 @@
 pub module
 
 import ./design { Design }
+import ./inference
 import ./numeric/least_squares { Matrix, Solution }
 import ./records { Variable, read_value }
 import ./terms
@@ -16,6 +17,9 @@ pub type Value = records.Value
 pub type Row = records.Row
 pub type RecordProblem = records.RecordProblem
 pub type Term = terms.Term
+pub type Coefficient = inference.Coefficient
+pub type TermTest = inference.TermTest
+pub type Significance = inference.Significance
 
 // A quantity, which gets one column.
 pub fn numeric(field: Str) -> Term { Term.of_variable(Variable { field, kind: :numeric }) }
@@ -30,7 +34,7 @@ pub type FitError =
   | bad_record(position: Size, problem: RecordProblem)
   | no_usable_records
   | too_many_columns(max_columns: Size)
-  | overflow
+  | out_of_range
 
 FitError is Shown {
   fn text(self) -> Text {
@@ -38,7 +42,7 @@ FitError is Shown {
       :bad_record(position, problem) => "in the record at position {position}, {problem}"
       :no_usable_records => "no record has a value for every field that the model uses"
       :too_many_columns(limit) => "the terms expand to more than max_columns, which is {limit}"
-      :overflow => "a result is too large for a float, so change the fields' units"
+      :out_of_range => "a result is too large or small for a float, so change the fields' units"
     }
   }
 }
@@ -48,15 +52,19 @@ pub data Column { label: Text, coefficient: Coefficient? }
 
 pub fn Column.is_redundant(self) -> Bool { @coefficient is none }
 
-pub data Coefficient { estimate: F64 }
-
 pub type Model {
   // The intercept, and then each term's columns in order.
   pub readonly columns: List<Column>,
+  // One for each term, in order.
+  pub readonly tests: List<TermTest>,
   pub readonly usable_rows: Size,
   // The positions of the records that were left out because a value was missing.
   pub readonly skipped: List<Size>,
   pub readonly residual_df: Size,
+  // The estimated standard deviation of the noise. It's none if residual_df is 0.
+  pub readonly residual_sd: F64?,
+  // The share of the outcome's variation that's explained. It's none if the outcome is constant.
+  pub readonly r_squared: F64?,
   design: Design,
   solution: Solution,
 }
@@ -88,14 +96,17 @@ pub fn fit<R: Record>(
   solution = least_squares.solve(matrix, sample.outcomes)
   var columns = List<Column>()
   for index, label in design.labels {
-    columns.push(Column { label, coefficient: coefficient_of(solution, index) })
+    columns.push(Column { label, coefficient: inference.coefficient(solution, index) })
   }
 
   Model {
     columns,
+    tests: design.terms.map(term => inference.test_term(solution, term)),
     usable_rows: sample.usable.size,
     skipped: sample.skipped,
     residual_df: solution.residual_df,
+    residual_sd: inference.residual_sd(solution),
+    r_squared: inference.r_squared(solution, sample.outcomes),
     design,
     solution,
   }
@@ -134,13 +145,4 @@ fn survey<R: Record>(records: [R], outcome: Str, terms: [Term]) -> Sample fails 
   }
 
   sample
-}
-
-fn coefficient_of(solution: Solution, column: Size) -> Coefficient? fails FitError {
-  Coefficient { estimate: finite(try solution.coefficient(column)) }
-}
-
-fn finite(x: F64) -> F64 fails FitError {
-  if not x.is_finite() { fail :overflow }
-  x
 }

@@ -22,7 +22,13 @@ type Column = kept(position: Size, exponent: Int) | implied | empty
 type Combination { weights: List<F64>, slack: F64 }
 
 // The QR factoring of the scaled columns that have been kept so far, which are counted by position.
-type Basis { reflections: List<Reflection> = [], triangle: Triangle = [], lengths: List<F64> = [] }
+type Basis {
+  reflections: List<Reflection> = [],
+  triangle: Triangle = [],
+  lengths: List<F64> = [],
+  // The triangle's inverse, by rows. Each row starts at the diagonal.
+  inverse: List<List<F64>> = [],
+}
 
 // A column's part along each of a basis's orthogonal directions, and the length of what's left.
 type Projection { along: List<F64>, rest: List<F64>, length: F64, combination: Combination }
@@ -53,6 +59,8 @@ fn Basis.add(edit self, projection: Projection) {
   @reflections.push(Reflection.clearing(edit diagonal, projection.rest[1..]))
   @triangle.push(projection.along + [diagonal])
   @lengths.push(projection.length)
+  for k, weight in projection.combination.weights { @inverse[k].push(-weight / diagonal) }
+  @inverse.push([1.0 / diagonal])
 }
 
 pub type Solution {
@@ -132,8 +140,26 @@ fn reduce(matrix: Matrix, exponents: [Int?], scaled_outcomes: [F64]) -> Triangle
   })
 }
 
-// Returns a column's coefficient, or none if it was left out.
-pub fn Solution.coefficient(self, column: Size) -> F64? {
+pub fn Solution.width(self) -> Size { @columns.size }
+
+pub data KeptColumn {
+  // This is none if it's too large or too small for a float.
+  coefficient: F64?,
+  // The coefficient's standard error, if the outcomes' noise had a standard deviation of 1.
+  unit_error: F64,
+  // Its square is the sum of squares that this column explains, beyond the columns before it.
+  effect: F64,
+}
+
+// Returns none if the column was left out.
+pub fn Solution.kept(self, column: Size) -> KeptColumn? {
   :kept(position, exponent) = @columns[column] else return none
-  @outcome.combination.weights[position].ldexp(@outcome_exponent - exponent)
+  weight = @outcome.combination.weights[position]
+  coefficient = weight.ldexp(@outcome_exponent - exponent)
+  fits = weight == 0.0 or F64.smallest_normal() <= coefficient.abs() <= F64.max_value()
+  KeptColumn {
+    coefficient: if fits { coefficient } else { none },
+    unit_error: length_of(@basis.inverse[position]).ldexp(-exponent),
+    effect: @outcome.along[position].ldexp(@outcome_exponent),
+  }
 }

@@ -11,7 +11,7 @@ fn matrix_of(columns: [List<F64>]) -> Matrix {
 
 fn kept(columns: [List<F64>]) -> List<Bool> {
   solution = solve(matrix_of(columns), List.filled(columns[0].size, 1.0))
-  List.filled_by(columns.size, column => solution.coefficient(column) is not none)
+  List.filled_by(columns.size, column => solution.kept(column) is not none)
 }
 
 test "a line is fitted in any units" {
@@ -20,8 +20,9 @@ test "a line is fitted in any units" {
   xs = [0.0, 1.0, 2.0, 3.0].map(x => x * x_unit)
   ys = [1.0, 2.0, 2.0, 5.0].map(y => y * y_unit)
   solution = solve(matrix_of([List.filled(4, 1.0), xs]), ys)
-  expect solution.coefficient(0) is some(intercept) and (intercept / y_unit).is_near(0.7, 1e-14)
-  expect solution.coefficient(1) is some(slope) and (slope * x_unit / y_unit).is_near(1.2, 1e-14)
+  intercept = solution.kept(0)?.coefficient else panic("it's kept")
+  slope = solution.kept(1)?.coefficient else panic("it's kept")
+  expect (intercept / y_unit).is_near(0.7, 1e-14) and (slope * x_unit / y_unit).is_near(1.2, 1e-14)
   expect (solution.residual_length / y_unit).is_near(F64(1.8).sqrt(), 1e-14)
 }
 

@@ -67,5 +67,6 @@ test "a model that can't be fitted is refused" {
   expect fit(rows("y"), "y", []) fails :no_usable_records
   expect fit(rows("y\n?"), "y", []) fails :no_usable_records
   expect fit(plants(), "weight", [categorical("group")], max_columns: 3) fails :too_many_columns(3)
-  expect fit(rows("y x\n0 0\n1e100 1e-250"), "y", [numeric("x")]) fails :overflow
+  expect fit(rows("y x\n0 0\n1e100 1e-250"), "y", [numeric("x")]) fails :out_of_range
+  expect fit(rows("y x\n0 0\n1e-100 1e250"), "y", [numeric("x")]) fails :out_of_range
 }

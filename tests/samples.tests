@@ -82,3 +82,24 @@ pub fn plants() -> List<Plant> {
 pub fn plant_model() -> Model {
   linfit.fit(plants(), "weight", [linfit.categorical("group")])
 }
+
+// Breaks in yarn by wool and tension, from Tippett, which R ships as warpbreaks.
+pub fn looms() -> List<Row> {
+  breaks = [
+    [26, 30, 54, 25, 70, 52, 51, 26, 67],
+    [18, 21, 29, 17, 12, 18, 35, 30, 36],
+    [36, 21, 24, 18, 10, 43, 28, 15, 26],
+    [27, 14, 29, 19, 29, 31, 41, 20, 44],
+    [42, 26, 19, 16, 39, 28, 21, 39, 29],
+    [20, 21, 24, 17, 13, 15, 15, 16, 28],
+  ]
+
+  var text = "breaks wool tension"
+  for cell, counts in breaks {
+    for count in counts {
+      text.add("\n{count} {["A", "B"][cell / 3]} {["L", "M", "H"][cell % 3]}")
+    }
+  }
+
+  rows(text)
+}

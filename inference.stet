@@ -1,0 +1,95 @@
+// Standard errors and tests, which assume independent normal noise with a constant variance.
+
+import ./design { Expansion }
+import ./linfit { FitError }
+import ./numeric/distributions { f_tail, t_tails }
+import ./numeric/least_squares { Solution }
+
+// A test statistic, and the chance of one at least as extreme if there were no real effect.
+pub data Significance { statistic: F64, p_value: F64 }
+
+pub data Coefficient {
+  estimate: F64,
+  // This is none if there are no residual degrees of freedom.
+  standard_error: F64?,
+  // A two-sided test that the coefficient is 0. It's none if the fit is exact.
+  t_test: Significance?,
+}
+
+// What a term explains, beyond the intercept and the terms before it.
+pub data TermTest {
+  term: Text,
+  // The number of the term's columns that were kept.
+  df: Size,
+  sum_of_squares: F64,
+  // This is none if the term is redundant or the fit is exact.
+  f_test: Significance?,
+}
+
+// Whether every one of the term's columns is implied by earlier ones.
+pub fn TermTest.is_redundant(self) -> Bool { @df == 0 }
+
+internal fn residual_sd(solution: Solution) -> F64? fails FitError {
+  if solution.residual_df == 0 { return none }
+  finite(solution.residual_length / F64(solution.residual_df).sqrt())
+}
+
+// Returns none if the column is redundant.
+internal fn coefficient(solution: Solution, column: Size) -> Coefficient? fails FitError {
+  kept = try solution.kept(column)
+  estimate = kept.coefficient else fail :out_of_range
+  sd = residual_sd(solution)
+    else return Coefficient { estimate, standard_error: none, t_test: none }
+  if sd == 0.0 {
+    return Coefficient { estimate, standard_error: 0.0, t_test: none }
+  }
+
+  standard_error = finite(sd * kept.unit_error)
+  t = finite(estimate / standard_error)
+  t_test = Significance { statistic: t, p_value: t_tails(t, solution.residual_df) }
+  Coefficient { estimate, standard_error, t_test }
+}
+
+internal fn test_term(solution: Solution, term: Expansion) -> TermTest fails FitError {
+  effects = kept_effects(solution, term.first_column, term.first_column + term.width)
+  df = effects.size
+  explained = length_of(effects)
+
+  var f_test: Significance? = none
+  if df > 0 and residual_sd(solution) is some(sd) and sd > 0.0 {
+    f = (explained / sd).powi(2) / F64(df)
+    f_test = Significance { statistic: f, p_value: f_tail(f, df, solution.residual_df) }
+  }
+
+  TermTest { term: term.name, df, sum_of_squares: finite(explained * explained), f_test }
+}
+
+internal fn r_squared(solution: Solution, outcomes: [F64]) -> F64? {
+  if outcomes.all(y => y == outcomes[0]) { return none }
+  if solution.residual_length == 0.0 { return 1.0 }
+
+  // Column 0 is the intercept, which explains only the mean.
+  explained = length_of(kept_effects(solution, 1, solution.width()))
+  (explained / explained.hypot(solution.residual_length)).powi(2)
+}
+
+fn kept_effects(solution: Solution, start: Size, end: Size) -> List<F64> {
+  var effects = List<F64>()
+  for column in start..end {
+    if solution.kept(column) is some(kept) { effects.push(kept.effect) }
+  }
+
+  effects
+}
+
+// These are in the outcome's units, so their squares could underflow or overflow.
+fn length_of(effects: [F64]) -> F64 {
+  var length = 0.0
+  for effect in effects { length = length.hypot(effect) }
+  length
+}
+
+fn finite(x: F64) -> F64 fails FitError {
+  if not x.is_finite() { fail :out_of_range }
+  x
+}
