@@ -8,6 +8,7 @@ pub module
 
 import ./design { Design }
 import ./inference
+import ./numeric/distributions { t_critical }
 import ./numeric/least_squares { Matrix, Solution }
 import ./records { Variable, read_value }
 import ./terms
@@ -72,6 +73,45 @@ pub type Model {
 // Returns the first column with this label, if there is one.
 pub fn Model.column(self, label: Str) -> Column? {
   try @columns.first_where(column => column.label == label)
+}
+
+// The probability that an interval covers what it's meant to.
+pub type Level = F64 where 0.0 < it < 1.0
+
+pub data Interval { low: F64, high: F64 }
+
+// The intervals are none if the model has no residual degrees of freedom.
+pub data Prediction {
+  value: F64,
+  // The prediction interval, for the outcome of one new record with these fields.
+  interval: Interval?,
+  // The confidence interval, for the mean outcome of all such records.
+  mean_interval: Interval?,
+}
+
+// Predicts the outcome of a record, which needs only the fields that the terms name.
+pub fn Model.predict(self, record: any Record, level: Level = 0.95) -> Prediction
+    fails RecordProblem {
+  row = @design.row(record)
+  value = @solution.value_at(row)
+  leverage = @solution.leverage_at(row)
+  if not value.is_finite() or not leverage.is_finite() { fail :prediction_out_of_range }
+  if @solution.broken_column(row, leverage) is some(column) {
+    fail :not_estimable(@columns[column].label)
+  }
+
+  sd = @residual_sd else return Prediction { value, interval: none, mean_interval: none }
+  margin = t_critical(level, @residual_df) * sd
+  Prediction {
+    value,
+    interval: interval_around(value, margin * (1.0 + leverage).sqrt()),
+    mean_interval: interval_around(value, margin * leverage.sqrt()),
+  }
+}
+
+fn interval_around(value: F64, margin: F64) -> Interval fails RecordProblem {
+  if not (value.abs() + margin).is_finite() { fail :prediction_out_of_range }
+  Interval { low: value - margin, high: value + margin }
 }
 
 // Explains the field named `outcome` by an intercept and the terms. Memory grows with the square

@@ -24,6 +24,10 @@ pub type RecordProblem =
   | not_finite(field: Text)
   | missing(field: Text)
   | unseen_category(field: Text, category: Text)
+  // The record would need a redundant column to have a coefficient. It has a combination of
+  // categories that never occurred, or breaks a relation that held in all the fitted records.
+  | not_estimable(column: Text)
+  | prediction_out_of_range
 
 pub RecordProblem is Shown {
   fn text(self) -> Text {
@@ -34,6 +38,8 @@ pub RecordProblem is Shown {
       :not_finite(field) => "{field} isn't a finite number"
       :missing(field) => "{field} is missing"
       :unseen_category(field, category) => "{field} \"{category}\" was never seen in fitting"
+      :not_estimable(column) => "the fitted records don't determine the effect of {column}"
+      :prediction_out_of_range => "the prediction is too large for a float"
     }
   }
 }

@@ -1,7 +1,7 @@
 // Solves least-squares problems, and leaves out each column that earlier ones imply.
 
 import math
-import ./householder { Reflection, Triangle, back_substitute }
+import ./householder { Reflection, Triangle, add_multiple, back_substitute }
 
 // A column is implied by others if changing each of them by this share of its length would make
 // that exactly so. It allows for rounding here, and for data that was saved with 15 digits.
@@ -20,6 +20,9 @@ type Column = kept(position: Size, exponent: Int) | implied | empty
 
 // How a column is made from the kept ones before it, and how far rounding could leave it off.
 type Combination { weights: List<F64>, slack: F64 }
+
+// A column that isn't empty, but is implied.
+type Dependence { column: Size, exponent: Int, combination: Combination }
 
 // The QR factoring of the scaled columns that have been kept so far, which are counted by position.
 type Basis {
@@ -66,6 +69,7 @@ fn Basis.add(edit self, projection: Projection) {
 pub type Solution {
   columns: List<Column>,
   basis: Basis,
+  dependences: List<Dependence>,
   outcome: Projection,
   outcome_exponent: Int,
   // The length of the residuals. It's exactly 0 if they're only rounding error.
@@ -81,8 +85,8 @@ pub fn solve(matrix: Matrix, outcomes: [F64]) -> Solution {
   outcome_exponent = (outcomes.map(y => y.abs()).max() else 0.0).frexp().1
   reduced = reduce(matrix, exponents, outcomes.map(y => y.ldexp(-outcome_exponent)))
 
-  var columns = List<Column>(), basis = Basis {}, slot = 0
-  for column_exponent in exponents {
+  var columns = List<Column>(), basis = Basis {}, dependences = List<Dependence>(), slot = 0
+  for column, column_exponent in exponents {
     exponent = column_exponent else {
       columns.push(:empty)
       continue
@@ -94,6 +98,7 @@ pub fn solve(matrix: Matrix, outcomes: [F64]) -> Solution {
     // As many kept columns as rows imply every other column, whatever rounding has left of it.
     if basis.lengths.size == outcomes.size or projection.is_implied() {
       columns.push(:implied)
+      dependences.push(Dependence { column, exponent, combination: projection.combination })
     } else {
       columns.push(:kept(basis.lengths.size, exponent))
       basis.add(projection)
@@ -104,7 +109,7 @@ pub fn solve(matrix: Matrix, outcomes: [F64]) -> Solution {
   residual_df = outcomes.size - basis.lengths.size
   is_exact = residual_df == 0 or outcome.is_implied()
   residual_length = if is_exact { 0.0 } else { length_of(outcome.rest).ldexp(outcome_exponent) }
-  Solution { columns, basis, outcome, outcome_exponent, residual_length, residual_df }
+  Solution { columns, basis, dependences, outcome, outcome_exponent, residual_length, residual_df }
 }
 
 // Returns the power of two that's just above each column's entries, or none if they're all zero.
@@ -162,4 +167,61 @@ pub fn Solution.kept(self, column: Size) -> KeptColumn? {
     unit_error: length_of(@basis.inverse[position]).ldexp(-exponent),
     effect: @outcome.along[position].ldexp(@outcome_exponent),
   }
+}
+
+// Returns the fitted outcome for a row, which needn't be one of the matrix's.
+pub fn Solution.value_at(self, row: [Entry]) -> F64 {
+  @combine(@outcome.combination, row).ldexp(@outcome_exponent)
+}
+
+// Returns the variance of value_at(row), as a multiple of the noise's. For one of the matrix's own
+// rows, that's also the weight of its outcome in its fitted value.
+pub fn Solution.leverage_at(self, row: [Entry]) -> F64 {
+  coordinates = @coordinates(row)
+  math.dot(coordinates, coordinates)
+}
+
+// Returns a column that was left out, and in which this row isn't what its other columns imply.
+// The matrix says nothing about such a row: its value would depend on which column was left out.
+pub fn Solution.broken_column(self, row: [Entry], leverage: F64) -> Size? {
+  for entry in row {
+    if @columns[entry.column] is :empty and entry.value != 0.0 { return entry.column }
+  }
+
+  // One of the matrix's rows may be off by the slack. Rounding in the weights adds to that, and
+  // counts for more as a row gets further from the others.
+  allowance = 2.0 + 2.0 * leverage.sqrt()
+  for dependence in @dependences {
+    actual = row.first_where(entry => entry.column == dependence.column)?.value else 0.0
+    implied = @combine(dependence.combination, row)
+    slack = allowance * dependence.combination.slack
+    if not actual.ldexp(-dependence.exponent).is_near(implied, slack) { return dependence.column }
+  }
+
+  none
+}
+
+// A combination has no weights for the columns that were kept after it was made.
+fn Solution.combine(self, combination: Combination, row: [Entry]) -> F64 {
+  var total = 0.0
+  for entry in row {
+    if @columns[entry.column] is :kept(position, exponent) and position < combination.weights.size {
+      total += combination.weights[position] * entry.value.ldexp(-exponent)
+    }
+  }
+
+  total
+}
+
+// Returns the row times the triangle's inverse. A row has few entries, so this adds up a few of the
+// inverse's rows, where solving the triangle would visit all of it.
+simd fn Solution.coordinates(self, row: [Entry]) -> List<F64> {
+  var coordinates = List.filled(@basis.inverse.size, 0.0)
+  for entry in row {
+    :kept(position, exponent) = @columns[entry.column] else continue
+    value = entry.value.ldexp(-exponent)
+    add_multiple(edit coordinates[position..], value, @basis.inverse[position])
+  }
+
+  coordinates
 }
