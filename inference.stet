@@ -89,7 +89,7 @@ fn length_of(effects: [F64]) -> F64 {
   length
 }
 
-fn finite(x: F64) -> F64 fails FitError {
+internal fn finite(x: F64) -> F64 fails FitError {
   if not x.is_finite() { fail :out_of_range }
   x
 }

@@ -8,6 +8,7 @@ pub module
 
 import ./design { Design }
 import ./inference
+import ./influence
 import ./numeric/distributions { t_critical }
 import ./numeric/least_squares { Matrix, Solution }
 import ./records { Variable, read_value }
@@ -21,6 +22,7 @@ pub type Term = terms.Term
 pub type Coefficient = inference.Coefficient
 pub type TermTest = inference.TermTest
 pub type Significance = inference.Significance
+pub type Influence = influence.Influence
 
 // A quantity, which gets one column.
 pub fn numeric(field: Str) -> Term { Term.of_variable(Variable { field, kind: :numeric }) }
@@ -66,6 +68,8 @@ pub type Model {
   pub readonly residual_sd: F64?,
   // The share of the outcome's variation that's explained. It's none if the outcome is constant.
   pub readonly r_squared: F64?,
+  // One for each usable record, in order.
+  pub readonly influences: List<Influence>,
   design: Design,
   solution: Solution,
 }
@@ -73,6 +77,12 @@ pub type Model {
 // Returns the first column with this label, if there is one.
 pub fn Model.column(self, label: Str) -> Column? {
   try @columns.first_where(column => column.label == label)
+}
+
+// Returns up to `count` records, from the largest Cook's distance down. Those with a leverage of 1
+// have no distance, and come first, since each of them settles part of the model by itself.
+pub fn Model.most_influential(self, count: Size) -> List<Influence> {
+  @influences.sorted_by(record => record.rank_key()).first_items(count)
 }
 
 // The probability that an interval covers what it's meant to.
@@ -139,6 +149,10 @@ pub fn fit<R: Record>(
     columns.push(Column { label, coefficient: inference.coefficient(solution, index) })
   }
 
+  influences = List.filled_by(sample.usable.size, row => {
+    influence.measure(solution, matrix.row(row), sample.outcomes[row], sample.usable[row])
+  })
+
   Model {
     columns,
     tests: design.terms.map(term => inference.test_term(solution, term)),
@@ -147,6 +161,7 @@ pub fn fit<R: Record>(
     residual_df: solution.residual_df,
     residual_sd: inference.residual_sd(solution),
     r_squared: inference.r_squared(solution, sample.outcomes),
+    influences,
     design,
     solution,
   }

@@ -147,6 +147,9 @@ fn reduce(matrix: Matrix, exponents: [Int?], scaled_outcomes: [F64]) -> Triangle
 
 pub fn Solution.width(self) -> Size { @columns.size }
 
+// The number of columns that were kept.
+pub fn Solution.rank(self) -> Size { @basis.lengths.size }
+
 pub data KeptColumn {
   // This is none if it's too large or too small for a float.
   coefficient: F64?,
@@ -174,11 +177,23 @@ pub fn Solution.value_at(self, row: [Entry]) -> F64 {
   @combine(@outcome.combination, row).ldexp(@outcome_exponent)
 }
 
-// Returns the variance of value_at(row), as a multiple of the noise's. For one of the matrix's own
-// rows, that's also the weight of its outcome in its fitted value.
+// Returns the variance of value_at(row), as a multiple of the noise's.
 pub fn Solution.leverage_at(self, row: [Entry]) -> F64 {
   coordinates = @coordinates(row)
   math.dot(coordinates, coordinates)
+}
+
+// Like leverage_at, for one of the matrix's own rows. It's exactly 1 if only rounding could tell it
+// from 1, and then the fit would pass through that row whatever its outcome was.
+pub fn Solution.own_leverage(self, row: [Entry]) -> F64 {
+  coordinates = @coordinates(row)
+  leverage = math.dot(coordinates, coordinates)
+
+  // Leverages add up to the number of kept columns, so few rows need the costly test.
+  if leverage < 0.5 { return leverage }
+  weights = back_substitute(@basis.triangle, coordinates)
+  slack = tolerance * (1.0 + @basis.combined_length(weights))
+  if 1.0 - leverage <= slack { 1.0 } else { leverage }
 }
 
 // Returns a column that was left out, and in which this row isn't what its other columns imply.
