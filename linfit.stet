@@ -12,6 +12,7 @@ import ./influence
 import ./numeric/distributions { t_critical }
 import ./numeric/least_squares { Matrix, Solution }
 import ./records { Variable, read_value }
+import ./report
 import ./terms
 
 pub trait Record = records.Record
@@ -23,6 +24,9 @@ pub type Coefficient = inference.Coefficient
 pub type TermTest = inference.TermTest
 pub type Significance = inference.Significance
 pub type Influence = influence.Influence
+
+// For a Record's optional field.
+pub fn number_or_missing(number: F64?) -> Value { number.map(x => Value.number(x)) else :missing }
 
 // A quantity, which gets one column.
 pub fn numeric(field: Str) -> Term { Term.of_variable(Variable { field, kind: :numeric }) }
@@ -78,6 +82,9 @@ pub type Model {
 pub fn Model.column(self, label: Str) -> Column? {
   try @columns.first_where(column => column.label == label)
 }
+
+// The columns, the tests of terms and the totals, as tables for a person to read.
+pub fn Model.summary(self) -> Text { report.summary(self) }
 
 // Returns up to `count` records, from the largest Cook's distance down. Those with a leverage of 1
 // have no distance, and come first, since each of them settles part of the model by itself.

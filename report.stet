@@ -1,0 +1,52 @@
+// Lays a fitted model out as plain text.
+
+import unicode { format_table }
+import ./linfit { Column, Model, Significance, TermTest }
+
+internal fn summary(model: Model) -> Text {
+  var columns: List<List<Text>> = [["column", "estimate", "std error", "t", "p"]]
+  for column in model.columns { columns.push(column_cells(column)) }
+
+  var tests: List<List<Text>> = [["term", "df", "sum of squares", "F", "p"]]
+  for term in model.tests { tests.push(term_cells(term)) }
+
+  totals: List<List<Text>> = [
+    ["usable rows", "{model.usable_rows}"],
+    ["skipped rows", "{model.skipped.size}"],
+    ["residual df", "{model.residual_df}"],
+    ["residual sd", figure(model.residual_sd)],
+    ["R squared", figure(model.r_squared)],
+  ]
+
+  [aligned(columns), aligned(tests), aligned(totals)].join("\n")
+}
+
+fn aligned(rows: [List<Text>]) -> Text {
+  format_table(rows, [:left, :right, :right, :right, :right])
+}
+
+fn column_cells(column: Column) -> List<Text> {
+  coefficient = column.coefficient else return [column.label, "redundant"]
+  [column.label, figure(coefficient.estimate), figure(coefficient.standard_error)].list()
+    + test_cells(coefficient.t_test)
+}
+
+fn term_cells(term: TermTest) -> List<Text> {
+  if term.is_redundant() { return [term.term, "0", "redundant"] }
+  [term.term, "{term.df}", figure(term.sum_of_squares)].list() + test_cells(term.f_test)
+}
+
+fn test_cells(significance: Significance?) -> List<Text> {
+  [figure(significance?.statistic), figure(significance?.p_value)]
+}
+
+// Shows at least four significant digits, or a dash if there's no figure.
+fn figure(number: F64?) -> Text {
+  x = number else return "-"
+  (digits, exponent) = x.decimal_digits() else panic("a model's figures are finite")
+  if digits == 0 { return "0" }
+
+  magnitude = "{digits.abs()}".size - 1 + exponent
+  if -4 <= magnitude < 12 { return x.to_fixed(max(3 - magnitude, 0)) }
+  "{F64.from_decimal(digits, exponent - magnitude).to_fixed(3)}e{magnitude}"
+}
