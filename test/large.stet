@@ -1,0 +1,64 @@
+// Fits large simulated data sets, and checks that the model which made them is found again.
+
+import linfit { Value, categorical, interaction, numeric }
+import random
+
+data Sale { amount: F64, start: F64, duration: F64, shop: Int, clerk: Int }
+
+Sale is linfit.Record {
+  fn field(self, name: Str) -> Value? {
+    match name {
+      "amount" => :number(@amount)
+      "start" => :number(@start)
+      "end" => :number(@start + @duration)
+      "duration" => :number(@duration)
+      "shop" => :category("{@shop}")
+      "clerk" => :category("{@clerk}")
+      else => none
+    }
+  }
+}
+
+// Each shop has two clerks. The noise has a standard deviation of 1, and record 77 is an outlier.
+fn sales(rows: Size, shops: Size) -> List<Sale> {
+  var rng = random.new(1)
+  List.filled_by(rows, position => {
+    clerk = rng.below(2 * shops)
+    duration = 60.0 * rng.float()
+    noise = if position == 77 { 20.0 } else { rng.normal() }
+    amount = 2.0 * duration + F64(clerk % 7) + noise
+    Sale { amount, start: 1.8e9 + 86400.0 * rng.float(), duration, shop: clerk / 2, clerk }
+  })
+}
+
+data Failed { what: Text }
+
+fn confirm(holds: Bool, what: Str) {
+  if not holds { fail Failed { what } }
+}
+
+fn try_size(rows: Size, shops: Size) {
+  records = sales(rows, shops)
+  shop = categorical("shop")
+  times = [numeric("start"), numeric("end"), numeric("duration")].list()
+  started = Clock.monotonic()
+  model = linfit.fit(records, "amount", times + [shop, interaction(shop, categorical("clerk"))])
+  Console.print("{rows} rows and {model.columns.size} columns: {Clock.monotonic() - started}")
+
+  confirm(model.tests.map(term => Int(term.df)) == [1, 1, 0, shops - 1, shops], "kept columns")
+  confirm(model.residual_df == rows - 2 - 2 * shops, "residual degrees of freedom")
+  confirm(model.residual_sd is some(sd) and sd.is_near(1.0, 0.05), "noise")
+  confirm(model.columns[2].coefficient is some(end) and end.estimate.is_near(2.0, 0.01), "slope")
+  confirm(model.most_influential(1)[0].position == 77, "outlier")
+
+  covered = records[..5000].count(sale => {
+    model.predict(sale).interval is some(range) and range.low <= sale.amount <= range.high
+  })
+
+  confirm(4700 <= covered <= 4850, "about 95% of the intervals cover their outcome")
+}
+
+fn main() {
+  try_size(1_000_000, 10)
+  try_size(20_000, 200)
+}
