@@ -36,6 +36,8 @@ internal fn residual_sd(solution: Solution) -> F64? fails FitError {
 
 // Returns none if the column is redundant.
 internal fn coefficient(solution: Solution, column: Size) -> Coefficient? fails FitError {
+  claim if succeeds { (result is not none) == solution.survivors()[column] }
+
   kept = try solution.kept(column)
   estimate = kept.coefficient else fail :out_of_range
   sd = residual_sd(solution)

@@ -77,6 +77,8 @@ pub type Model {
   design: Design,
   solution: Solution,
 }
+  claim @columns.map(column => column.label) == @design.labels
+  claim @residual_df == @usable_rows - @columns.count(column => column.coefficient is not none)
 
 // Returns the first column with this label, if there is one.
 pub fn Model.column(self, label: Str) -> Column? {
@@ -139,6 +141,8 @@ pub fn fit<R: Record>(
   terms: [Term],
   max_columns: Size = 1 << 56,
 ) -> Model fails FitError {
+  claim if succeeds { result.usable_rows + result.skipped.size == records.size }
+
   sample = survey(records, outcome, terms)
   if sample.usable.is_empty() { fail :no_usable_records }
   design =
@@ -183,6 +187,9 @@ data Sample {
 }
 
 fn survey<R: Record>(records: [R], outcome: Str, terms: [Term]) -> Sample fails FitError {
+  claim if succeeds { result.usable.size + result.skipped.size == records.size }
+  claim if succeeds { result.outcomes.size == result.usable.size }
+
   var variables: List<Variable> = [Variable { field: outcome, kind: :numeric }]
   for term in terms {
     for factor in term.factors { variables.push_unique(factor) }

@@ -77,9 +77,14 @@ pub type Solution {
   pub readonly residual_df: Size,
 }
 
+// Whether each of the matrix's columns was kept.
+pub spec fn Solution.survivors(self) -> [Bool] { @columns.map(column => column is :kept(_, _)) }
+
 // Finds the coefficients that bring the matrix's rows closest to the outcomes.
 pub fn solve(matrix: Matrix, outcomes: [F64]) -> Solution {
   require matrix.entries.size == outcomes.size * matrix.row_size
+  claim result.survivors().size == matrix.width
+  claim result.residual_df == outcomes.size - result.survivors().count(is_kept => is_kept)
 
   exponents = column_exponents(matrix)
   outcome_exponent = (outcomes.map(y => y.abs()).max() else 0.0).frexp().1
@@ -87,6 +92,9 @@ pub fn solve(matrix: Matrix, outcomes: [F64]) -> Solution {
 
   var columns = List<Column>(), basis = Basis {}, dependences = List<Dependence>(), slot = 0
   for column, column_exponent in exponents {
+    invariant columns.size == column
+    invariant basis.lengths.size == columns.count(each => each is :kept(_, _))
+
     exponent = column_exponent else {
       columns.push(:empty)
       continue
@@ -161,6 +169,8 @@ pub data KeptColumn {
 
 // Returns none if the column was left out.
 pub fn Solution.kept(self, column: Size) -> KeptColumn? {
+  claim (result is not none) == @survivors()[column]
+
   :kept(position, exponent) = @columns[column] else return none
   weight = @outcome.combination.weights[position]
   coefficient = weight.ldexp(@outcome_exponent - exponent)
