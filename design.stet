@@ -1,7 +1,7 @@
 // Expands terms into labeled columns, and turns a record into a row of those columns.
 
 import ./numeric/least_squares { Entry }
-import ./records { Record, RecordProblem, Variable, read_value }
+import ./records { Record, RecordProblem, Variable, has_category, read_value }
 import ./terms { Term }
 
 pub const intercept_label = "(intercept)"
@@ -23,6 +23,18 @@ pub type Design { pub readonly terms: List<Expansion>, pub readonly labels: List
 // `categories` has the values that were seen for each categorical field. Returns none if there
 // would be more than max_columns, which is found before any label is made.
 pub fn Design.new(terms: [Term], categories: Map<Text, Set<Text>>, max_columns: Size) -> Design? {
+  claim if result is some(design) {
+    every term in terms {
+      every variable in term.factors {
+        every category: Text {
+          if design.knows(variable.field, category) {
+            was_seen(categories, variable.field, category)
+          }
+        }
+      }
+    }
+  }
+
   if max_columns == 0 { return none }
 
   var expansions = List<Expansion>(), columns = 1
@@ -41,6 +53,11 @@ pub fn Design.new(terms: [Term], categories: Map<Text, Set<Text>>, max_columns: 
 }
 
 fn Factor.new(variable: Variable, categories: Map<Text, Set<Text>>) -> Factor {
+  claim result.variable == variable
+  claim every category: Text {
+    result.places.has(category) == was_seen(categories, variable.field, category)
+  }
+
   var places = Map<Text, Size>()
   if categories.get(variable.field) is some(seen) {
     for place, category in seen.keys().sorted() { places[category] = place }
@@ -76,12 +93,33 @@ fn Expansion.labels(self) -> List<Text> {
 
 // Returns one entry for the intercept and one for each term. The record's other columns are zero.
 pub fn Design.row(self, record: any Record) -> List<Entry> fails RecordProblem {
+  claim if succeeds { result.size == @terms.size + 1 }
+  claim if succeeds {
+    every field: Text, category: Text {
+      if has_category(record, field, category) { @knows(field, category) }
+    }
+  }
+
+  claim if fails RecordProblem.unseen_category(field, category) {
+    has_category(record, field, category) and not @knows(field, category)
+  }
+
   var entries: List<Entry> = [Entry { column: 0, value: 1.0 }]
   for term in @terms { entries.push(term.entry(record)) }
   entries
 }
 
 fn Expansion.entry(self, record: any Record) -> Entry fails RecordProblem {
+  claim if succeeds {
+    every field: Text, category: Text {
+      if has_category(record, field, category) { @knows(field, category) }
+    }
+  }
+
+  claim if fails RecordProblem.unseen_category(field, category) {
+    has_category(record, field, category) and not @knows(field, category)
+  }
+
   var offset = 0, product = 1.0
   for factor in @factors {
     field = factor.variable.field
@@ -97,4 +135,21 @@ fn Expansion.entry(self, record: any Record) -> Entry fails RecordProblem {
 
   if not product.is_finite() { fail :not_finite(@name) }
   Entry { column: @first_column + offset, value: product }
+}
+
+// The claims above are written in terms of these definitions.
+
+pub spec fn was_seen(categories: Map<Text, Set<Text>>, field: Str, category: Str) -> Bool {
+  categories.get(field) is some(seen) and seen.has(category)
+}
+
+// Whether every term that uses the field has columns for this category.
+pub spec fn Design.knows(self, field: Str, category: Str) -> Bool {
+  every term in @terms { term.knows(field, category) }
+}
+
+spec fn Expansion.knows(self, field: Str, category: Str) -> Bool {
+  every factor in @factors {
+    if factor.variable.field == field { factor.places.has(category) }
+  }
 }

@@ -6,12 +6,12 @@
 
 pub module
 
-import ./design { Design }
+import ./design { Design, was_seen }
 import ./inference
 import ./influence
 import ./numeric/distributions { t_critical }
 import ./numeric/least_squares { Matrix, Solution }
-import ./records { Variable, read_value }
+import ./records { Variable, has_category, read_value }
 import ./report
 import ./terms
 
@@ -94,6 +94,9 @@ pub fn Model.most_influential(self, count: Size) -> List<Influence> {
   @influences.sorted_by(record => record.rank_key()).first_items(count)
 }
 
+// Whether every term that uses the field has columns for this category.
+pub spec fn Model.knows(self, field: Str, category: Str) -> Bool { @design.knows(field, category) }
+
 // The probability that an interval covers what it's meant to.
 pub type Level = F64 where 0.0 < it < 1.0
 
@@ -111,6 +114,17 @@ pub data Prediction {
 // Predicts the outcome of a record, which needs only the fields that the terms name.
 pub fn Model.predict(self, record: any Record, level: Level = 0.95) -> Prediction
     fails RecordProblem {
+  // Only known categories are predicted, and a refusal names a category that isn't known.
+  claim if succeeds {
+    every field: Text, category: Text {
+      if has_category(record, field, category) { @knows(field, category) }
+    }
+  }
+
+  claim if fails RecordProblem.unseen_category(field, category) {
+    has_category(record, field, category) and not @knows(field, category)
+  }
+
   row = @design.row(record)
   value = @solution.value_at(row)
   leverage = @solution.leverage_at(row)
@@ -142,6 +156,19 @@ pub fn fit<R: Record>(
   max_columns: Size = 1 << 56,
 ) -> Model fails FitError {
   claim if succeeds { result.usable_rows + result.skipped.size == records.size }
+
+  // The model knows only categories that the records have.
+  claim if succeeds {
+    every term in terms {
+      every variable in term.factors {
+        every category: Text {
+          if result.knows(variable.field, category) {
+            any record in records { has_category(record, variable.field, category) }
+          }
+        }
+      }
+    }
+  }
 
   sample = survey(records, outcome, terms)
   if sample.usable.is_empty() { fail :no_usable_records }
@@ -189,6 +216,13 @@ data Sample {
 fn survey<R: Record>(records: [R], outcome: Str, terms: [Term]) -> Sample fails FitError {
   claim if succeeds { result.usable.size + result.skipped.size == records.size }
   claim if succeeds { result.outcomes.size == result.usable.size }
+  claim if succeeds {
+    every field: Text, category: Text {
+      if was_seen(result.categories, field, category) {
+        any record in records { has_category(record, field, category) }
+      }
+    }
+  }
 
   var variables: List<Variable> = [Variable { field: outcome, kind: :numeric }]
   for term in terms {

@@ -49,6 +49,10 @@ pub type Kind = numeric | categorical
 // A field, and how a model uses it.
 pub data Variable { field: Text, kind: Kind }
 
+pub spec fn has_category(record: any Record, field: Str, category: Str) -> Bool {
+  record.field(field) is some(:category(held)) and held == category
+}
+
 // Returns the record's value for a variable, which is missing or else of the variable's kind.
 pub fn read_value(record: any Record, variable: Variable) -> Value fails RecordProblem {
   value = record.field(variable.field) else fail :no_such_field(variable.field)
