@@ -155,15 +155,20 @@ pub fn fit<R: Record>(
   terms: [Term],
   max_columns: Size = 1 << 56,
 ) -> Model fails FitError {
-  claim if succeeds { result.usable_rows + result.skipped.size == records.size }
+  claim if succeeds {
+    result.usable_rows == records.count(record => is_usable(record, outcome, terms))
+      and result.usable_rows + result.skipped.size == records.size
+  }
 
-  // The model knows only categories that the records have.
+  // The model knows only categories that usable records have.
   claim if succeeds {
     every term in terms {
       every variable in term.factors {
         every category: Text {
           if result.knows(variable.field, category) {
-            any record in records { has_category(record, variable.field, category) }
+            any record in records {
+              is_usable(record, outcome, terms) and has_category(record, variable.field, category)
+            }
           }
         }
       }
@@ -205,6 +210,13 @@ pub fn fit<R: Record>(
   }
 }
 
+// Whether a record has a value for the outcome, and for every field that a term names.
+spec fn is_usable(record: any Record, outcome: Str, terms: [Term]) -> Bool {
+  record.field(outcome) is not some(:missing) and every term in terms {
+    every variable in term.factors { record.field(variable.field) is not some(:missing) }
+  }
+}
+
 // The positions of the records that can and can't be used, and what the usable ones hold.
 data Sample {
   usable: List<Size> = [],
@@ -215,26 +227,29 @@ data Sample {
 
 fn survey<R: Record>(records: [R], outcome: Str, terms: [Term]) -> Sample fails FitError {
   claim if succeeds { result.usable.size + result.skipped.size == records.size }
+  claim if succeeds {
+    result.usable.size == records.count(record => is_usable(record, outcome, terms))
+  }
+
   claim if succeeds { result.outcomes.size == result.usable.size }
   claim if succeeds {
     every field: Text, category: Text {
       if was_seen(result.categories, field, category) {
-        any record in records { has_category(record, field, category) }
+        any record in records {
+          is_usable(record, outcome, terms) and has_category(record, field, category)
+        }
       }
     }
   }
 
-  var variables: List<Variable> = [Variable { field: outcome, kind: :numeric }]
-  for term in terms {
-    for factor in term.factors { variables.push_unique(factor) }
-  }
-
+  variables = variables_of(outcome, terms)
   var sample = Sample {}
   for position, record in records {
-    values = variables.map(variable => read_value(record, variable)) catch problem {
-      fail :bad_record(position, problem)
-    }
+    invariant sample.usable.size
+      == records[..position].count(each => is_usable(each, outcome, terms))
 
+    values = read_values(record, variables) catch problem { fail :bad_record(position, problem) }
+    prove is_usable(record, outcome, terms) == not values.has(:missing)
     if values[0] is :number(y) and not values.has(:missing) {
       sample.usable.push(position)
       sample.outcomes.push(y)
@@ -248,4 +263,34 @@ fn survey<R: Record>(records: [R], outcome: Str, terms: [Term]) -> Sample fails 
   }
 
   sample
+}
+
+// Returns the outcome, and then each other variable that the terms name, once.
+fn variables_of(outcome: Str, terms: [Term]) -> List<Variable> {
+  claim result.size > 0 and result[0].field == outcome and result[0].kind == :numeric
+  claim every term in terms {
+    every factor in term.factors { result.has(factor) }
+  }
+
+  claim every variable in result {
+    variable.field == outcome or any term in terms { term.factors.has(variable) }
+  }
+
+  var variables: List<Variable> = [Variable { field: outcome, kind: :numeric }]
+  for term in terms {
+    for factor in term.factors { variables.push_unique(factor) }
+  }
+
+  variables
+}
+
+fn read_values(record: any Record, variables: [Variable]) -> List<Value> fails RecordProblem {
+  claim if succeeds {
+    result.size == variables.size and every index, variable in variables {
+      identical(record.field(variable.field), some(result[index]))
+        and (variable.kind != :numeric or result[index] is not :category(_))
+    }
+  }
+
+  variables.map(variable => read_value(record, variable))
 }
