@@ -6,13 +6,14 @@
 
 pub module
 
-import ./design { Design, was_seen }
+import ./design { Design }
 import ./inference
 import ./influence
 import ./numeric/distributions { t_critical }
 import ./numeric/least_squares { Matrix, Solution }
-import ./records { Variable, has_category, read_value }
+import ./records { Variable, has_category }
 import ./report
+import ./sample { is_usable, survey }
 import ./terms
 
 pub trait Record = records.Record
@@ -208,89 +209,4 @@ pub fn fit<R: Record>(
     design,
     solution,
   }
-}
-
-// Whether a record has a value for the outcome, and for every field that a term names.
-spec fn is_usable(record: any Record, outcome: Str, terms: [Term]) -> Bool {
-  record.field(outcome) is not some(:missing) and every term in terms {
-    every variable in term.factors { record.field(variable.field) is not some(:missing) }
-  }
-}
-
-// The positions of the records that can and can't be used, and what the usable ones hold.
-data Sample {
-  usable: List<Size> = [],
-  skipped: List<Size> = [],
-  outcomes: List<F64> = [],
-  categories: Map<Text, Set<Text>> = Map(),
-}
-
-fn survey<R: Record>(records: [R], outcome: Str, terms: [Term]) -> Sample fails FitError {
-  claim if succeeds { result.usable.size + result.skipped.size == records.size }
-  claim if succeeds {
-    result.usable.size == records.count(record => is_usable(record, outcome, terms))
-  }
-
-  claim if succeeds { result.outcomes.size == result.usable.size }
-  claim if succeeds {
-    every field: Text, category: Text {
-      if was_seen(result.categories, field, category) {
-        any record in records {
-          is_usable(record, outcome, terms) and has_category(record, field, category)
-        }
-      }
-    }
-  }
-
-  variables = variables_of(outcome, terms)
-  var sample = Sample {}
-  for position, record in records {
-    invariant sample.usable.size
-      == records[..position].count(each => is_usable(each, outcome, terms))
-
-    values = read_values(record, variables) catch problem { fail :bad_record(position, problem) }
-    prove is_usable(record, outcome, terms) == not values.has(:missing)
-    if values[0] is :number(y) and not values.has(:missing) {
-      sample.usable.push(position)
-      sample.outcomes.push(y)
-      for index, value in values {
-        :category(category) = value else continue
-        sample.categories.get_or_insert(variables[index].field, Set()).add(category)
-      }
-    } else {
-      sample.skipped.push(position)
-    }
-  }
-
-  sample
-}
-
-// Returns the outcome, and then each other variable that the terms name, once.
-fn variables_of(outcome: Str, terms: [Term]) -> List<Variable> {
-  claim result.size > 0 and result[0].field == outcome and result[0].kind == :numeric
-  claim every term in terms {
-    every factor in term.factors { result.has(factor) }
-  }
-
-  claim every variable in result {
-    variable.field == outcome or any term in terms { term.factors.has(variable) }
-  }
-
-  var variables: List<Variable> = [Variable { field: outcome, kind: :numeric }]
-  for term in terms {
-    for factor in term.factors { variables.push_unique(factor) }
-  }
-
-  variables
-}
-
-fn read_values(record: any Record, variables: [Variable]) -> List<Value> fails RecordProblem {
-  claim if succeeds {
-    result.size == variables.size and every index, variable in variables {
-      identical(record.field(variable.field), some(result[index]))
-        and (variable.kind != :numeric or result[index] is not :category(_))
-    }
-  }
-
-  variables.map(variable => read_value(record, variable))
 }
