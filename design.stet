@@ -124,7 +124,7 @@ fn Expansion.entry(self, record: any Record) -> Entry fails RecordProblem {
   for factor in @factors {
     field = factor.variable.field
     match read_value(record, factor.variable) {
-      :number(x) => product *= x
+      :number(x) => product = multiply(product, x) else fail :product_out_of_range(@name)
       :category(category) => {
         place = factor.places.get(category) else fail :unseen_category(field, category)
         offset = offset * factor.places.size + place
@@ -133,8 +133,14 @@ fn Expansion.entry(self, record: any Record) -> Entry fails RecordProblem {
     }
   }
 
-  if not product.is_finite() { fail :not_finite(@name) }
   Entry { column: @first_column + offset, value: product }
+}
+
+// Returns none on overflow, and on underflow too, since a column of zeros would pass for redundant.
+fn multiply(product: F64, x: F64) -> F64? {
+  next = product * x
+  underflows = product != 0.0 and next.abs() < min(F64.smallest_normal(), x.abs())
+  if next.is_finite() and not underflows { next } else { none }
 }
 
 // The claims above are written in terms of these definitions.

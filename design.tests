@@ -54,7 +54,9 @@ test "a record that has no row is refused by name" {
   design = full_design()
   expect design.row(house(:number(3.0), "north", "hut")) fails :unseen_category("style", "hut")
   expect design.row(house(:missing, "north", "flat")) fails :missing("size")
-  expect design.row(house(:number(1e200), "north", "flat")) fails :not_finite("size:size")
+
+  extreme = house(:number(each(1e200, 1e-200)), "north", "flat")
+  expect design.row(extreme) fails :product_out_of_range("size:size")
 }
 
 test "the limit on columns counts the intercept" {

@@ -22,6 +22,7 @@ pub type RecordProblem =
   | not_a_number(field: Text)
   | not_a_category(field: Text)
   | not_finite(field: Text)
+  | product_out_of_range(term: Text)
   | missing(field: Text)
   | unseen_category(field: Text, category: Text)
   // The record would need a redundant column to have a coefficient. It has a combination of
@@ -36,6 +37,7 @@ pub RecordProblem is Shown {
       :not_a_number(field) => "{field} is used as a number, but holds a category"
       :not_a_category(field) => "{field} is used as a category, but holds a number"
       :not_finite(field) => "{field} isn't a finite number"
+      :product_out_of_range(term) => "{term} is too large or small for a float"
       :missing(field) => "{field} is missing"
       :unseen_category(field, category) => "{field} \"{category}\" was never seen in fitting"
       :not_estimable(column) => "the fitted records don't determine the effect of {column}"

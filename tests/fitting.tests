@@ -60,7 +60,10 @@ test "a bad record is refused by position and field, even if it would be skipped
   expect fit(data, "z", []) fails :bad_record(0, :no_such_field("z"))
 
   square = interaction(numeric("x"), numeric("x"))
-  expect fit(rows("y x\n? 1\n1 1e200"), "y", [square]) fails :bad_record(1, :not_finite("x:x"))
+  expect fit(rows("y x\n? 1\n1 1e200"), "y", [square]) fails :bad_record(
+    1,
+    :product_out_of_range("x:x"),
+  )
 }
 
 test "a model that can't be fitted is refused" {
