@@ -18,3 +18,20 @@
 4. Predicting for a category never seen in fitting is refused by name.
 5. The coefficients are the least-squares ones, whatever units the fields are in.
 6. A figure that the records can't determine is refused or absent. It's never a NaN or a guess.
+
+## Other rules that a user would notice
+- Every model has an intercept.
+- A column counts as implied if changing it and the columns that make it up by 2e-14 of their
+  lengths would make that exact. A copy that was rounded more coarsely is a column of its own. The
+  same test, on the outcome, decides that a fit is exact.
+- Categories are compared and sorted byte by byte, so "North" isn't "north", and "10" is before "9".
+  An empty text is a category. A category that only skipped records have gets no column.
+- A number in a categorical field, a category in a numeric one, and a field that a record doesn't
+  have are refused, even in a record that would be skipped.
+- An interaction has a column for every combination of its categories, and its last field varies
+  fastest. It doesn't add its main effects. A numeric field's interaction with itself is its square.
+- A repeated term is redundant, and its columns repeat the labels. `column(label)` finds the first.
+- A record with a leverage of 1, such as the only one in its category, has no Cook's distance and
+  ranks as most influential. In an exact fit, records rank by leverage. Ties keep their order.
+- A product in an interaction or a coefficient that's too large or small for a float is refused, as
+  is any other figure that's too large. A tiny sum of squares or p-value rounds to 0.
