@@ -1,54 +1,10 @@
 // Compares the package with a slow, plain version on small random data. That version builds every
 // column in full, and gets each figure from its definition by projecting and refitting.
 
-import linfit { Model, Row, Term, categorical, fit, interaction, numeric }
 import random
+import ./studies { Study, random_record, random_study }
 
-// The fields x and z are numeric, and g and h are categorical. A term is a list of fields.
-data Study { records: List<Row>, terms: List<List<Text>> }
 data PlainColumn { label: Text, term: Int, values: List<F64> }
-
-// Values are few, so that empty cells, lone categories and implied columns are all common.
-fn random_record(edit rng: random.Rng, spread: Int) -> Row {
-  Row([
-    ("y", :number(F64(rng.below(20)))),
-    ("x", :number(F64(rng.below(spread + 2) - 1))),
-    ("z", :number(F64(rng.below(spread)))),
-    ("g", :category("g{rng.below(spread)}")),
-    ("h", :category("h{rng.below(2)}")),
-  ])
-}
-
-fn random_study(edit rng: random.Rng) -> Study {
-  spread = 1 + rng.below(4)
-  records = List.filled_by(1 + rng.below(24), _ => random_record(edit rng, spread))
-  terms = List.filled_by(rng.below(5), _ => {
-    List.filled_by(1 + rng.below(5) / 2, _ => "{["x", "z", "g", "h"][rng.below(4)]}")
-  })
-
-  Study { records, terms }
-}
-
-fn term_of(fields: [Text]) -> Term {
-  field = fields[0]
-  first = if field is "g" | "h" { categorical(field) } else { numeric(field) }
-  if fields.size == 1 { first } else { interaction(first, term_of(fields[1..])) }
-}
-
-// The package also gets an incomplete record, which has to make no difference.
-fn Study.fitted(self) -> Model {
-  var incomplete = copy @records[0]
-  incomplete.values["y"] = :missing
-  incomplete.values["g"] = :category("only here")
-  fit([incomplete].list() + @records, "y", @terms.map(fields => term_of(fields)))
-}
-
-fn Study.numbers(self, field: Str) -> List<F64> {
-  @records.map(record => {
-    :number(x) = record.values[field] else panic("the field is numeric")
-    x
-  })
-}
 
 fn Study.expand(self, fields: [Text], term: Int) -> List<PlainColumn> {
   field = fields[0]

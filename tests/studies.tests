@@ -1,0 +1,49 @@
+// Small random data sets and models, for the tests that compare the package with a reference.
+
+import linfit { Model, Row, Term, categorical, fit, interaction, numeric }
+import random
+
+// The fields x and z are numeric, and g and h are categorical. A term is a list of fields.
+pub data Study { records: List<Row>, terms: List<List<Text>> }
+
+// Values are few, so that empty cells, lone categories and implied columns are all common.
+pub fn random_record(edit rng: random.Rng, spread: Int) -> Row {
+  Row([
+    ("y", :number(F64(rng.below(20)))),
+    ("x", :number(F64(rng.below(spread + 2) - 1))),
+    ("z", :number(F64(rng.below(spread)))),
+    ("g", :category("g{rng.below(spread)}")),
+    ("h", :category("h{rng.below(2)}")),
+  ])
+}
+
+pub fn random_study(edit rng: random.Rng) -> Study {
+  spread = 1 + rng.below(4)
+  records = List.filled_by(1 + rng.below(24), _ => random_record(edit rng, spread))
+  terms = List.filled_by(rng.below(5), _ => {
+    List.filled_by(1 + rng.below(5) / 2, _ => "{["x", "z", "g", "h"][rng.below(4)]}")
+  })
+
+  Study { records, terms }
+}
+
+fn term_of(fields: [Text]) -> Term {
+  field = fields[0]
+  first = if field is "g" | "h" { categorical(field) } else { numeric(field) }
+  if fields.size == 1 { first } else { interaction(first, term_of(fields[1..])) }
+}
+
+// The package also gets an incomplete record, which has to make no difference.
+pub fn Study.fitted(self) -> Model {
+  var incomplete = copy @records[0]
+  incomplete.values["y"] = :missing
+  incomplete.values["g"] = :category("only here")
+  fit([incomplete].list() + @records, "y", @terms.map(fields => term_of(fields)))
+}
+
+pub fn Study.numbers(self, field: Str) -> List<F64> {
+  @records.map(record => {
+    :number(x) = record.values[field] else panic("the field is numeric")
+    x
+  })
+}
