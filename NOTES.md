@@ -18,12 +18,15 @@
 4. Predicting for a category never seen in fitting is refused by name.
 5. The coefficients are the least-squares ones, whatever units the fields are in.
 6. A figure that the records can't determine is refused or absent. It's never a NaN or a guess.
+7. `residual_sd` and `r_squared` agree with the residuals that the model reports, and real noise is
+   never taken for an exact fit.
 
 ## Other rules that a user would notice
 - Every model has an intercept.
 - A column counts as implied if changing it and the columns that make it up by 2e-14 of their
-  lengths would make that exact. A copy that was rounded more coarsely is a column of its own. The
-  same test, on the outcome, decides that a fit is exact.
+  lengths would make that exact. A copy that was rounded more coarsely is a column of its own.
+- A fit is exact if the outcome is implied in that sense, and the residuals' length is also at most
+  1e-12 of the outcome's variation about its mean.
 - Categories are compared and sorted byte by byte, so "North" isn't "north", and "10" is before "9".
   An empty text is a category. A category that only skipped records have gets no column.
 - A number in a categorical field, a category in a numeric one, and a field that a record doesn't

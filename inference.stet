@@ -70,9 +70,9 @@ internal fn r_squared(solution: Solution, outcomes: [F64]) -> F64? {
   if outcomes.all(y => y == outcomes[0]) { return none }
   if solution.residual_length == 0.0 { return 1.0 }
 
-  // Column 0 is the intercept, which explains only the mean.
-  explained = length_of(kept_effects(solution, 1, solution.width()))
-  (explained / explained.hypot(solution.residual_length)).powi(2)
+  // The intercept explains only the mean. Terms can't do worse than it, except by rounding.
+  if solution.rank() == 1 { return 0.0 }
+  max(1.0 - solution.unexplained_share(), 0.0)
 }
 
 fn kept_effects(solution: Solution, start: Size, end: Size) -> List<F64> {

@@ -19,10 +19,15 @@ pub data Influence {
 
 internal fn measure(solution: Solution, row: [Entry], outcome: F64, position: Size) -> Influence
     fails FitError {
-  fitted = solution.value_at(row)
-  residual = finite(outcome - fitted)
+  (fitted, residual) = solution.value_and_residual(row, outcome)
   leverage = solution.own_leverage(row)
-  var influence = Influence { position, fitted, residual, leverage }
+  var influence = Influence {
+    position,
+    fitted: finite(fitted),
+    residual: finite(residual),
+    leverage,
+  }
+
   if leverage < 1.0 and residual_sd(solution) is some(sd) and sd > 0.0 {
     standardized = residual / sd / (1.0 - leverage).sqrt()
     influence.standardized_residual = standardized

@@ -181,7 +181,7 @@ pub fn fit<R: Record>(
   design =
     Design.new(terms, sample.categories, max_columns) else fail :too_many_columns(max_columns)
 
-  var matrix = Matrix { width: design.labels.size, row_size: terms.size + 1 }
+  var matrix = Matrix { width: design.labels.size, row_size: terms.size + 1, has_intercept: true }
   for position in sample.usable {
     row = design.row(records[position]) catch problem { fail :bad_record(position, problem) }
     matrix.entries.append(row)

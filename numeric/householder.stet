@@ -102,3 +102,12 @@ pub fn back_substitute(triangle: [List<F64>], target: [F64]) -> List<F64> {
 
   x
 }
+
+// Returns the x for which the triangle's transpose times x equals the target.
+pub fn forward_substitute(triangle: [List<F64>], target: [F64]) -> List<F64> {
+  require target.size == triangle.size
+
+  var x = copy target
+  for j, column in triangle { x[j] = (x[j] - math.dot(column[..j], x[..j])) / column[j] }
+  x
+}

@@ -32,7 +32,8 @@ test "the triangle's columns have the same products as the matrix's" {
   }
 }
 
-test "back substitution solves a triangular system" {
+test "substitution solves a triangular system, and its transpose" {
   triangle: Triangle = [[2.0], [1.0, 4.0], [-1.0, 2.0, 0.5]]
   expect back_substitute(triangle, [1.0, 14.0, 1.5]) == [1.0, 2.0, 3.0]
+  expect forward_substitute(triangle, [2.0, 9.0, 4.5]) == [1.0, 2.0, 3.0]
 }

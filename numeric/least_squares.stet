@@ -1,7 +1,10 @@
 // Solves least-squares problems, and leaves out each column that earlier ones imply.
 
+part refinement
+
 import math
-import ./householder { Reflection, Triangle, add_multiple, back_substitute }
+import ./householder { Reflection, Triangle, add_multiple, back_substitute, forward_substitute }
+import ./precise { Precise }
 
 // A column is implied by others if changing each of them by this share of its length would make
 // that exactly so. It allows for rounding here, and for data that was saved with 15 digits.
@@ -11,7 +14,13 @@ pub data Entry { column: Size, value: F64 }
 
 // A matrix with the same number of entries in each row, and zeros elsewhere. Entries are finite,
 // and a row names a column at most once.
-pub data Matrix { width: Size, row_size: Size, entries: List<Entry> = [] }
+pub data Matrix {
+  width: Size,
+  row_size: Size,
+  entries: List<Entry> = [],
+  // Whether column 0 is all ones.
+  has_intercept: Bool = false,
+}
 
 pub fn Matrix.row(self, index: Size) -> [Entry] { @entries.chunk(index, @row_size) }
 
@@ -66,13 +75,35 @@ fn Basis.add(edit self, projection: Projection) {
   @inverse.push([1.0 / diagonal])
 }
 
+// How the kept columns make up the scaled outcomes.
+type Fit {
+  weights: List<Precise>,
+  // The outcomes' part along each of the basis's directions.
+  effects: List<F64>,
+  // The length of the outcomes, less their mean if there's an intercept.
+  variation: F64,
+}
+
+// The projection is of the outcomes less `center`, which is 0 unless there's an intercept.
+fn Fit.new(projection: Projection, center: F64, has_intercept: Bool) -> Fit {
+  var weights = projection.combination.weights.map(high => Precise { high })
+  var variation = projection.length
+  if has_intercept {
+    // The intercept's ones were scaled to halves.
+    weights[0] = weights[0].plus(2.0 * center)
+    variation = length_of(projection.along[1..] + projection.rest)
+  }
+
+  Fit { weights, effects: projection.along, variation }
+}
+
 pub type Solution {
   columns: List<Column>,
   basis: Basis,
   dependences: List<Dependence>,
-  outcome: Projection,
+  fit: Fit,
   outcome_exponent: Int,
-  // The length of the residuals. It's exactly 0 if they're only rounding error.
+  // The length of the residuals. It's exactly 0 if they're negligible, and could be only rounding.
   pub readonly residual_length: F64,
   pub readonly residual_df: Size,
 }
@@ -88,7 +119,11 @@ pub fn solve(matrix: Matrix, outcomes: [F64]) -> Solution {
 
   exponents = column_exponents(matrix)
   outcome_exponent = (outcomes.map(y => y.abs()).max() else 0.0).frexp().1
-  reduced = reduce(matrix, exponents, outcomes.map(y => y.ldexp(-outcome_exponent)))
+  scaled = outcomes.map(y => y.ldexp(-outcome_exponent))
+
+  // Taking out the mean keeps the factoring's error a share of the outcomes' variation.
+  center = if matrix.has_intercept { mean_of(scaled) } else { 0.0 }
+  reduced = reduce(matrix, exponents, scaled.map(y => y - center))
 
   var columns = List<Column>(), basis = Basis {}, dependences = List<Dependence>(), slot = 0
   for column, column_exponent in exponents {
@@ -113,12 +148,15 @@ pub fn solve(matrix: Matrix, outcomes: [F64]) -> Solution {
     }
   }
 
-  outcome = basis.project(reduced[slot])
+  var fit = Fit(basis.project(reduced[slot]), center, matrix.has_intercept)
+  misfit = fit.refine(basis, matrix, columns, scaled)
   residual_df = outcomes.size - basis.lengths.size
-  is_exact = residual_df == 0 or outcome.is_implied()
-  residual_length = if is_exact { 0.0 } else { length_of(outcome.rest).ldexp(outcome_exponent) }
-  Solution { columns, basis, dependences, outcome, outcome_exponent, residual_length, residual_df }
+  residual_length = if residual_df == 0 { 0.0 } else { misfit.ldexp(outcome_exponent) }
+  Solution { columns, basis, dependences, fit, outcome_exponent, residual_length, residual_df }
 }
+
+// Measuring from the first number makes the mean of equal numbers exact.
+fn mean_of(xs: [F64]) -> F64 { xs[0] + math.sum_of(xs, x => x - xs[0]) / F64(xs.size) }
 
 // Returns the power of two that's just above each column's entries, or none if they're all zero.
 fn column_exponents(matrix: Matrix) -> List<Int?> {
@@ -153,10 +191,13 @@ fn reduce(matrix: Matrix, exponents: [Int?], scaled_outcomes: [F64]) -> Triangle
   })
 }
 
-pub fn Solution.width(self) -> Size { @columns.size }
-
 // The number of columns that were kept.
 pub fn Solution.rank(self) -> Size { @basis.lengths.size }
+
+// The residuals' sum of squares, as a share of the outcomes' own about any intercept.
+pub fn Solution.unexplained_share(self) -> F64 {
+  (@residual_length.ldexp(-@outcome_exponent) / @fit.variation).powi(2)
+}
 
 pub data KeptColumn {
   // This is none if it's too large or too small for a float.
@@ -172,19 +213,26 @@ pub fn Solution.kept(self, column: Size) -> KeptColumn? {
   claim (result is not none) == @survivors()[column]
 
   :kept(position, exponent) = @columns[column] else return none
-  weight = @outcome.combination.weights[position]
+  weight = @fit.weights[position].value()
   coefficient = weight.ldexp(@outcome_exponent - exponent)
   fits = weight == 0.0 or F64.smallest_normal() <= coefficient.abs() <= F64.max_value()
   KeptColumn {
     coefficient: if fits { coefficient } else { none },
     unit_error: length_of(@basis.inverse[position]).ldexp(-exponent),
-    effect: @outcome.along[position].ldexp(@outcome_exponent),
+    effect: @fit.effects[position].ldexp(@outcome_exponent),
   }
 }
 
 // Returns the fitted outcome for a row, which needn't be one of the matrix's.
 pub fn Solution.value_at(self, row: [Entry]) -> F64 {
-  @combine(@outcome.combination, row).ldexp(@outcome_exponent)
+  @fit.value_at(@columns, row).value().ldexp(@outcome_exponent)
+}
+
+// Returns value_at(row), and the outcome less that value as it was before it was rounded.
+pub fn Solution.value_and_residual(self, row: [Entry], outcome: F64) -> (F64, F64) {
+  value = @fit.value_at(@columns, row)
+  residual = 0.0 - value.plus(-outcome.ldexp(-@outcome_exponent)).value()
+  (value.value().ldexp(@outcome_exponent), residual.ldexp(@outcome_exponent))
 }
 
 // Returns the variance of value_at(row), as a multiple of the noise's.

@@ -1,10 +1,10 @@
-// Compares the package with exact arithmetic.
+// Compares the package with exact arithmetic, on data whose columns nearly cancel.
 
-import linfit { Model }
+import linfit { Model, Row, fit, interaction, numeric }
 import random
 import ./exact { ExactFit, Vector, column_of, length_of }
-import ./samples { agrees }
-import ./studies { Study, random_study }
+import ./samples { agrees, rows }
+import ./studies { Study, distant_study }
 
 fn kept_columns(study: Study, model: Model) -> List<Vector> {
   kept = model.columns.filter(column => not column.is_redundant())
@@ -13,7 +13,7 @@ fn kept_columns(study: Study, model: Model) -> List<Vector> {
 
 test "a column is redundant just when the kept ones before it imply it" (seed: u32) {
   var rng = random.new(seed)
-  study = random_study(edit rng)
+  study = distant_study(edit rng)
   var earlier = List<Vector>()
   for column in study.fitted().columns {
     values = column_of(study.records, column.label)
@@ -33,7 +33,7 @@ test "a column is redundant just when the kept ones before it imply it" (seed: u
 
 test "residuals, their standard deviation and R squared are the exact ones" (seed: u32) {
   var rng = random.new(seed)
-  study = random_study(edit rng)
+  study = distant_study(edit rng)
   model = study.fitted()
   columns = kept_columns(study, model)
   ys = column_of(study.records, "y")
@@ -44,6 +44,7 @@ test "residuals, their standard deviation and R squared are the exact ones" (see
     expect record.residual.is_near(exact.residuals[at], 1e-10 * (1.0 + variation.sqrt()))
   }
 
+  // An exact fit is expected to have a standard deviation of just 0, and any other fit not to.
   df = ys.size - columns.size
   if df > 0 {
     expect agrees(model.residual_sd, (exact.squares() / F64(df)).sqrt())
@@ -53,4 +54,59 @@ test "residuals, their standard deviation and R squared are the exact ones" (see
   if model.r_squared is some(share) {
     expect share.is_near(1.0 - exact.squares() / variation, 1e-10)
   }
+}
+
+test "each coefficient is the exact one" (seed: u32) {
+  var rng = random.new(seed)
+  study = distant_study(edit rng)
+  model = study.fitted()
+  columns = kept_columns(study, model)
+  ys = column_of(study.records, "y")
+  exact = ExactFit(columns, ys)
+  variation = ExactFit(columns[..1], ys).squares().sqrt()
+
+  // A coefficient near 0 is judged beside the one that would explain all of the variation.
+  for index, found in model.columns.filter_map(column => column.coefficient) {
+    alone = ExactFit(columns[..index] + columns[index + 1..], columns[index]).squares().sqrt()
+    allowed = 1e-14 * exact.weights[index].abs() + 1e-8 * variation / alone
+    expect found.estimate.is_near(exact.weights[index], allowed)
+  }
+}
+
+// One reading every ten minutes.
+fn readings(start: F64, ys: [F64]) -> List<Row> {
+  List.filled_by(ys.size, i => Row([("y", :number(ys[i])), ("t", :number(start + 600.0 * F64(i)))]))
+}
+
+fn parabola(records: [Row]) -> Model {
+  t = numeric("t")
+  fit(records, "y", [t, interaction(t, t)])
+}
+
+test "a parabola in Unix time has the noise that it has from time 0" {
+  records = readings(each(0.0, 1.8e9), [30.0, 24.0, 22.0, 20.0, 21.0, 25.0, 29.0])
+  model = parabola(records)
+  squares = model.influences.sum(record => record.residual.powi(2))
+  expect agrees(model.residual_sd, (squares / 4.0).sqrt())
+  expect agrees(model.residual_sd, 0.6172, 1e-3) and agrees(model.r_squared, 0.9830, 1e-4)
+  expect model.tests.all(term => term.f_test is not none)
+  expect model.predict(records[3]).interval is some(range)
+    and agrees(range.high - range.low, 3.9575, 1e-3)
+}
+
+test "noise in the last digits of a large outcome is still noise" {
+  origin = each(0.0, 1.8e15)
+  records = readings(0.0, [1.0, 2.0, 2.0, 5.0].map(y => origin + y))
+  mean_only = fit(records, "y", [])
+  expect agrees(mean_only.residual_sd, F64(3).sqrt()) and mean_only.r_squared == 0.0
+
+  line = fit(records, "y", [numeric("t")])
+  expect agrees(line.residual_sd, F64(0.9).sqrt()) and agrees(line.r_squared, 0.8)
+  expect line.tests[0].f_test is some(f_test) and agrees(f_test.statistic, 8.0)
+}
+
+test "decimals that are exactly related are an exact fit, though floats round them" {
+  data = rows("celsius kelvin\n0.1 273.25\n12.7 285.85\n-3.3 269.85\n21.9 295.05")
+  (outcome, field) = each(("celsius", "kelvin"), ("kelvin", "celsius"))
+  expect fit(data, outcome, [numeric(field)]).residual_sd == 0.0
 }

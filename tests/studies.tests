@@ -27,6 +27,27 @@ pub fn random_study(edit rng: random.Rng) -> Study {
   Study { records, terms }
 }
 
+// Like random_study, but x and y may be far from 0, so that columns nearly cancel. The outcome
+// may also follow x closely or exactly. Every number is still whole.
+pub fn distant_study(edit rng: random.Rng) -> Study {
+  var study = random_study(edit rng)
+  (x_origin, x_step) = [(0.0, 1.0), (2027.0, 1.0), (200_000.0, 1.0)][rng.below(3)]
+  y_origin = [0.0, 1.8e9, 1.8e15][rng.below(3)]
+  (slope, curve) = [(0.0, 0.0), (1e6, 0.0), (3.0, 1.0)][rng.below(3)]
+  noise = F64(min(rng.below(4), 1))
+  xs = study.numbers("x")
+  for at, y in study.numbers("y") {
+    x = xs[at]
+    study.records[at].values["x"] = :number(x_origin + x_step * x)
+    study.records[at].values["y"] = :number(y_origin + slope * x + curve * x * x + noise * y)
+  }
+
+  // Random terms seldom make a polynomial, whose columns cancel the most.
+  powers: List<List<Text>> = [["x"], ["x", "x"]]
+  study.terms = powers[..rng.below(3)] + study.terms
+  study
+}
+
 fn term_of(fields: [Text]) -> Term {
   field = fields[0]
   first = if field is "g" | "h" { categorical(field) } else { numeric(field) }

@@ -1,0 +1,23 @@
+// Sums that keep about 32 digits, for when large terms cancel and leave a small answer.
+
+// The number high + low, where low is what rounding left out of high.
+pub data Precise { high: F64 = 0.0, low: F64 = 0.0 }
+
+pub inline fn Precise.value(self) -> F64 { @high + @low }
+
+// Finds the sum's rounding error by Knuth's two-sum, so the order of these operations matters.
+pub inline fn Precise.plus(self, x: F64) -> Precise {
+  high = @high + x
+  added = high - @high
+  Precise { high, low: @low + ((@high - (high - added)) + (x - added)) }
+}
+
+pub inline fn Precise.times(self, x: F64) -> Precise {
+  high = @high * x
+  Precise { high, low: @high.mul_add(x, -high) + @low * x }
+}
+
+pub inline fn Precise.add(edit self, other: Precise) {
+  self = @plus(other.high)
+  @low += other.low
+}

@@ -1,0 +1,66 @@
+// Corrects the weights that the QR factoring found, until the residuals have all their digits.
+//
+// The factoring's error is a share of the columns that it combines. Where those nearly cancel, as a
+// Unix time and its square do, that can be as large as the residuals themselves.
+
+part of least_squares
+
+// Residuals may be put down to rounding only if they're under this share of the outcome's
+// variation. Rounding in columns that nearly cancel could otherwise excuse real noise.
+const negligible_share = 1e-12
+
+// Each pass gains a digit or more, and usually over ten.
+const max_passes = 30
+
+// The length of the residuals, and their product with each kept column.
+type Misfit { length: F64, products: List<F64> }
+
+// Improves the weights, and returns the length of the scaled residuals, or 0 if the fit is exact.
+fn Fit.refine(edit self, basis: Basis, matrix: Matrix, columns: [Column], outcomes: [F64]) -> F64 {
+  outcome_length = length_of(outcomes)
+  var misfit = @misfit(matrix, columns, outcomes), last_move = F64.infinity()
+  for _ in 0..max_passes {
+    // The part of the residuals that the columns could still explain.
+    move = forward_substitute(basis.triangle, misfit.products)
+    move_length = length_of(move)
+    if not (move_length < last_move) { break }
+    last_move = move_length
+    for position, step in back_substitute(basis.triangle, move) {
+      @weights[position] = @weights[position].plus(step)
+    }
+
+    slack = tolerance * (outcome_length + basis.combined_length(@weights.map(w => w.value())))
+    if misfit.length <= min(slack, negligible_share * @variation) { return 0.0 }
+
+    // A move is at right angles to what it leaves, so this one changed the length by under 1e-12.
+    if move_length <= 1e-6 * misfit.length { break }
+    misfit = @misfit(matrix, columns, outcomes)
+  }
+
+  misfit.length
+}
+
+simd fn Fit.misfit(self, matrix: Matrix, columns: [Column], outcomes: [F64]) -> Misfit {
+  var squares = Precise {}, products = List.filled(@weights.size, Precise {})
+  for index, outcome in outcomes {
+    row = matrix.row(index)
+    residual = -@value_at(columns, row).plus(-outcome).value()
+    squares = squares.plus(residual * residual)
+    for entry in row {
+      :kept(position, exponent) = columns[entry.column] else continue
+      products[position].add(Precise { high: entry.value.ldexp(-exponent) }.times(residual))
+    }
+  }
+
+  Misfit { length: squares.value().sqrt(), products: products.map(product => product.value()) }
+}
+
+inline fn Fit.value_at(self, columns: [Column], row: [Entry]) -> Precise {
+  var total = Precise {}
+  for entry in row {
+    :kept(position, exponent) = columns[entry.column] else continue
+    total.add(@weights[position].times(entry.value.ldexp(-exponent)))
+  }
+
+  total
+}
