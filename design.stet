@@ -1,6 +1,7 @@
 // Expands terms into labeled columns, and turns a record into a row of those columns.
 
 import ./numeric/least_squares { Entry }
+import ./numeric/precise { Precise }
 import ./records { Record, RecordProblem, Variable, has_category, read_value }
 import ./terms { Term }
 
@@ -120,7 +121,7 @@ fn Expansion.entry(self, record: any Record) -> Entry fails RecordProblem {
     has_category(record, field, category) and not @knows(field, category)
   }
 
-  var offset = 0, product = 1.0
+  var offset = 0, product = Precise { high: 1.0 }
   for factor in @factors {
     field = factor.variable.field
     match read_value(record, factor.variable) {
@@ -133,14 +134,14 @@ fn Expansion.entry(self, record: any Record) -> Entry fails RecordProblem {
     }
   }
 
-  Entry { column: @first_column + offset, value: product }
+  Entry { column: @first_column + offset, value: product.high, remainder: product.low }
 }
 
 // Returns none on overflow, and on underflow too, since a column of zeros would pass for redundant.
-fn multiply(product: F64, x: F64) -> F64? {
-  next = product * x
-  underflows = product != 0.0 and next.abs() < min(F64.smallest_normal(), x.abs())
-  if next.is_finite() and not underflows { next } else { none }
+fn multiply(product: Precise, x: F64) -> Precise? {
+  next = product.times(Precise { high: x })
+  underflows = product.high != 0.0 and next.high.abs() < min(F64.smallest_normal(), x.abs())
+  if next.high.is_finite() and not underflows { next } else { none }
 }
 
 // The claims above are written in terms of these definitions.

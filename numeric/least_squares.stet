@@ -10,7 +10,8 @@ import ./precise { Precise }
 // that exactly so. It allows for rounding here, and for data that was saved with 15 digits.
 const tolerance = 2e-14
 
-pub data Entry { column: Size, value: F64 }
+// If the value was rounded, `remainder` is what that left out. Only the refinement needs it.
+pub data Entry { column: Size, value: F64, remainder: F64 = 0.0 }
 
 // A matrix with the same number of entries in each row, and zeros elsewhere. Entries are finite,
 // and a row names a column at most once.
@@ -62,6 +63,12 @@ fn Basis.project(self, column: [F64]) -> Projection {
 
 fn Basis.combined_length(self, weights: [F64]) -> F64 {
   math.sum_of_pairs(weights, @lengths, (weight, length) => weight.abs() * length)
+}
+
+// Estimates the share by which rounding could have changed a figure that comes from the triangle,
+// such as a leverage. It grows as the kept columns come closer to implying each other.
+fn Basis.rounding(self) -> F64 {
+  4.0 * F64.epsilon() * @combined_length(@inverse.map(row => length_of(row)))
 }
 
 fn Projection.is_implied(self) -> Bool { length_of(@rest) <= @combination.slack }

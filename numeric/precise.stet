@@ -12,9 +12,9 @@ pub inline fn Precise.plus(self, x: F64) -> Precise {
   Precise { high, low: @low + ((@high - (high - added)) + (x - added)) }
 }
 
-pub inline fn Precise.times(self, x: F64) -> Precise {
-  high = @high * x
-  Precise { high, low: @high.mul_add(x, -high) + @low * x }
+pub inline fn Precise.times(self, other: Precise) -> Precise {
+  high = @high * other.high
+  Precise { high, low: @high.mul_add(other.high, -high) + @low * other.high + @high * other.low }
 }
 
 pub inline fn Precise.add(edit self, other: Precise) {

@@ -18,6 +18,7 @@ type Misfit { length: F64, products: List<F64> }
 // Improves the weights, and returns the length of the scaled residuals, or 0 if the fit is exact.
 fn Fit.refine(edit self, basis: Basis, matrix: Matrix, columns: [Column], outcomes: [F64]) -> F64 {
   outcome_length = length_of(outcomes)
+  rounding = basis.rounding()
   var misfit = @misfit(matrix, columns, outcomes), last_move = F64.infinity()
   for _ in 0..max_passes {
     // The part of the residuals that the columns could still explain.
@@ -32,8 +33,10 @@ fn Fit.refine(edit self, basis: Basis, matrix: Matrix, columns: [Column], outcom
     slack = tolerance * (outcome_length + basis.combined_length(@weights.map(w => w.value())))
     if misfit.length <= min(slack, negligible_share * @variation) { return 0.0 }
 
-    // A move is at right angles to what it leaves, so this one changed the length by under 1e-12.
-    if move_length <= 1e-6 * misfit.length { break }
+    // A move is at right angles to what it leaves, so it changed the length by the square of its
+    // share. It was itself off by a share of `rounding`, which is what the next one would mend.
+    share = move_length / misfit.length
+    if share * max(share, rounding) <= 1e-12 { break }
     misfit = @misfit(matrix, columns, outcomes)
   }
 
@@ -48,7 +51,7 @@ simd fn Fit.misfit(self, matrix: Matrix, columns: [Column], outcomes: [F64]) -> 
     squares = squares.plus(residual * residual)
     for entry in row {
       :kept(position, exponent) = columns[entry.column] else continue
-      products[position].add(Precise { high: entry.value.ldexp(-exponent) }.times(residual))
+      products[position].add(entry.scaled(exponent).times(Precise { high: residual }))
     }
   }
 
@@ -59,8 +62,12 @@ inline fn Fit.value_at(self, columns: [Column], row: [Entry]) -> Precise {
   var total = Precise {}
   for entry in row {
     :kept(position, exponent) = columns[entry.column] else continue
-    total.add(@weights[position].times(entry.value.ldexp(-exponent)))
+    total.add(@weights[position].times(entry.scaled(exponent)))
   }
 
   total
+}
+
+inline fn Entry.scaled(self, exponent: Int) -> Precise {
+  Precise { high: @value.ldexp(-exponent), low: @remainder.ldexp(-exponent) }
 }

@@ -32,6 +32,12 @@ test "a column is redundant just when the kept ones before it imply it" (seed: u
 }
 
 test "residuals, their standard deviation and R squared are the exact ones" (seed: u32) {
+  check_residuals(seed)
+}
+
+test "refinement goes on while its own steps are inaccurate" { check_residuals(51847) }
+
+fn check_residuals(seed: u32) {
   var rng = random.new(seed)
   study = distant_study(edit rng)
   model = study.fitted()
@@ -88,10 +94,16 @@ test "a parabola in Unix time has the noise that it has from time 0" {
   model = parabola(records)
   squares = model.influences.sum(record => record.residual.powi(2))
   expect agrees(model.residual_sd, (squares / 4.0).sqrt())
-  expect agrees(model.residual_sd, 0.6172, 1e-3) and agrees(model.r_squared, 0.9830, 1e-4)
+  expect agrees(model.residual_sd, F64(8.0 / 21.0).sqrt()) and agrees(model.r_squared, 0.983, 1e-4)
   expect model.tests.all(term => term.f_test is not none)
   expect model.predict(records[3]).interval is some(range)
     and agrees(range.high - range.low, 3.9575, 1e-3)
+}
+
+test "an exact parabola in Unix time is exact, though no float holds a time's square" {
+  model = parabola(readings(each(0.0, 1.8e9), [9.0, 4.0, 1.0, 0.0, 1.0, 4.0, 9.0]))
+  expect model.residual_sd == 0.0 and model.r_squared == 1.0
+  expect model.influences.all(record => record.residual.abs() < 1e-12)
 }
 
 test "noise in the last digits of a large outcome is still noise" {

@@ -31,7 +31,8 @@ pub fn random_study(edit rng: random.Rng) -> Study {
 // may also follow x closely or exactly. Every number is still whole.
 pub fn distant_study(edit rng: random.Rng) -> Study {
   var study = random_study(edit rng)
-  (x_origin, x_step) = [(0.0, 1.0), (2027.0, 1.0), (200_000.0, 1.0)][rng.below(3)]
+  x_origin = [0.0, 2027.0, 200_000.0, 1.8e9][rng.below(4)]
+  x_step = [1.0, 601.0, 86_400.0][rng.below(3)]
   y_origin = [0.0, 1.8e9, 1.8e15][rng.below(3)]
   (slope, curve) = [(0.0, 0.0), (1e6, 0.0), (3.0, 1.0)][rng.below(3)]
   noise = F64(min(rng.below(4), 1))
