@@ -68,7 +68,10 @@ fn Basis.combined_length(self, weights: [F64]) -> F64 {
 // Estimates the share by which rounding could have changed a figure that comes from the triangle,
 // such as a leverage. It grows as the kept columns come closer to implying each other.
 fn Basis.rounding(self) -> F64 {
-  4.0 * F64.epsilon() * @combined_length(@inverse.map(row => length_of(row)))
+  // Each ratio is of a column's length to that of the part which the others don't explain. Against
+  // exact arithmetic, leverages were off by up to 7 epsilons times the largest.
+  ratios = List.filled_by(@lengths.size, k => @lengths[k] * length_of(@inverse[k]))
+  tolerance + 8.0 * F64.epsilon() * (ratios.max() else 0.0)
 }
 
 fn Projection.is_implied(self) -> Bool { length_of(@rest) <= @combination.slack }
@@ -113,6 +116,8 @@ pub type Solution {
   // The length of the residuals. It's exactly 0 if they're negligible, and could be only rounding.
   pub readonly residual_length: F64,
   pub readonly residual_df: Size,
+  // The share by which rounding could have changed a leverage.
+  pub readonly rounding: F64,
 }
 
 // Whether each of the matrix's columns was kept.
@@ -159,7 +164,17 @@ pub fn solve(matrix: Matrix, outcomes: [F64]) -> Solution {
   misfit = fit.refine(basis, matrix, columns, scaled)
   residual_df = outcomes.size - basis.lengths.size
   residual_length = if residual_df == 0 { 0.0 } else { misfit.ldexp(outcome_exponent) }
-  Solution { columns, basis, dependences, fit, outcome_exponent, residual_length, residual_df }
+  rounding = basis.rounding()
+  Solution {
+    columns,
+    basis,
+    dependences,
+    fit,
+    outcome_exponent,
+    residual_length,
+    residual_df,
+    rounding,
+  }
 }
 
 // Measuring from the first number makes the mean of equal numbers exact.
@@ -251,14 +266,8 @@ pub fn Solution.leverage_at(self, row: [Entry]) -> F64 {
 // Like leverage_at, for one of the matrix's own rows. It's exactly 1 if only rounding could tell it
 // from 1, and then the fit would pass through that row whatever its outcome was.
 pub fn Solution.own_leverage(self, row: [Entry]) -> F64 {
-  coordinates = @coordinates(row)
-  leverage = math.dot(coordinates, coordinates)
-
-  // Leverages add up to the number of kept columns, so few rows need the costly test.
-  if leverage < 0.5 { return leverage }
-  weights = back_substitute(@basis.triangle, coordinates)
-  slack = tolerance * (1.0 + @basis.combined_length(weights))
-  if 1.0 - leverage <= slack { 1.0 } else { leverage }
+  leverage = @leverage_at(row)
+  if leverage >= 0.5 and 1.0 - leverage <= @rounding { 1.0 } else { leverage }
 }
 
 // Returns a column that was left out, and in which this row isn't what its other columns imply.

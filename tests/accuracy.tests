@@ -1,14 +1,25 @@
 // Compares the package with exact arithmetic, on data whose columns nearly cancel.
 
-import linfit { Model, Row, fit, interaction, numeric }
+import linfit { Model, Row, categorical, fit, interaction, numeric }
 import random
-import ./exact { ExactFit, Vector, column_of, length_of }
+import ./exact { ExactFit, Vector, column_of, indicator, length_of }
 import ./samples { agrees, rows }
 import ./studies { Study, distant_study }
 
 fn kept_columns(study: Study, model: Model) -> List<Vector> {
   kept = model.columns.filter(column => not column.is_redundant())
   kept.map(column => column_of(study.records, column.label))
+}
+
+// The length of the part of a column that the others don't explain.
+fn own_length(columns: [Vector], index: Size) -> F64 {
+  ExactFit(columns[..index] + columns[index + 1..], columns[index]).squares().sqrt()
+}
+
+// The share of a figure that floats may lose, which grows as columns come near implying each other.
+fn allowed_share(columns: [Vector]) -> F64 {
+  ratios = List.filled_by(columns.size, k => length_of(columns[k]) / own_length(columns, k))
+  3e-14 + 4e-15 * (ratios.max() else 0.0)
 }
 
 test "a column is redundant just when the kept ones before it imply it" (seed: u32) {
@@ -37,6 +48,10 @@ test "residuals, their standard deviation and R squared are the exact ones" (see
 
 test "refinement goes on while its own steps are inaccurate" { check_residuals(51847) }
 
+test "a fit that misses by 2e-14 of the variation may count as exact" {
+  check_residuals(1748516173)
+}
+
 fn check_residuals(seed: u32) {
   var rng = random.new(seed)
   study = distant_study(edit rng)
@@ -50,9 +65,11 @@ fn check_residuals(seed: u32) {
     expect record.residual.is_near(exact.residuals[at], 1e-10 * (1.0 + variation.sqrt()))
   }
 
-  // An exact fit is expected to have a standard deviation of just 0, and any other fit not to.
+  // An exact fit has a standard deviation of just 0. Another may only if it's as good as exact.
   df = ys.size - columns.size
-  if df > 0 {
+  if model.residual_sd == 0.0 {
+    expect exact.squares().sqrt() <= 1e-12 * variation.sqrt()
+  } else if df > 0 {
     expect agrees(model.residual_sd, (exact.squares() / F64(df)).sqrt())
   }
 
@@ -73,9 +90,28 @@ test "each coefficient is the exact one" (seed: u32) {
 
   // A coefficient near 0 is judged beside the one that would explain all of the variation.
   for index, found in model.columns.filter_map(column => column.coefficient) {
-    alone = ExactFit(columns[..index] + columns[index + 1..], columns[index]).squares().sqrt()
-    allowed = 1e-14 * exact.weights[index].abs() + 1e-8 * variation / alone
+    allowed = 1e-14 * exact.weights[index].abs() + 1e-8 * variation / own_length(columns, index)
     expect found.estimate.is_near(exact.weights[index], allowed)
+  }
+}
+
+test "leverages and standard errors lose only the digits that the columns cancel" (seed: u32) {
+  var rng = random.new(seed)
+  study = distant_study(edit rng)
+  model = study.fitted()
+  columns = kept_columns(study, model)
+  allowed = allowed_share(columns)
+  for at, record in model.influences {
+    leverage = 1.0 - ExactFit(columns, indicator(study.records.size, at)).residuals[at]
+    expect record.leverage.is_near(leverage, allowed)
+    if leverage == 1.0 {
+      expect record.leverage == 1.0 and record.cooks_distance is none
+    }
+  }
+
+  sd = model.residual_sd else return
+  for index, found in model.columns.filter_map(column => column.coefficient) {
+    expect agrees(found.standard_error, sd / own_length(columns, index), allowed)
   }
 }
 
@@ -104,6 +140,23 @@ test "an exact parabola in Unix time is exact, though no float holds a time's sq
   model = parabola(readings(each(0.0, 1.8e9), [9.0, 4.0, 1.0, 0.0, 1.0, 4.0, 9.0]))
   expect model.residual_sd == 0.0 and model.r_squared == 1.0
   expect model.influences.all(record => record.residual.abs() < 1e-12)
+}
+
+test "a leverage that's only high isn't taken for 1" {
+  first = parabola(readings(each(0.0, 1.8e9), [30.0, 24.0, 22.0, 20.0, 25.0])).influences[0]
+  expect agrees(first.leverage, 31.0 / 35.0, 0.01) and first.cooks_distance is not none
+}
+
+test "the only record of its category has a leverage of just 1, even beside Unix times" {
+  var rng = random.new(each(0..8))
+  records = List.filled_by(each(6, 3000), at => Row([
+    ("y", :number(rng.normal())),
+    ("t", :number(1.8e9 + 600.0 * rng.float())),
+    ("g", :category(if at == 2 { "alone" } else { "common" })),
+  ]))
+
+  alone = fit(records, "y", [numeric("t"), categorical("g")]).influences[2]
+  expect alone.leverage == 1.0 and alone.cooks_distance is none
 }
 
 test "noise in the last digits of a large outcome is still noise" {
