@@ -35,6 +35,10 @@
   fastest. It doesn't add its main effects. A numeric field's interaction with itself is its square.
 - A repeated term is redundant, and its columns repeat the labels. `column(label)` finds the first.
 - A record with a leverage of 1, such as the only one in its category, has no Cook's distance and
-  ranks as most influential. In an exact fit, records rank by leverage. Ties keep their order.
+  ranks as most influential. In an exact fit, records rank by leverage. A leverage that only
+  rounding could tell from 1 is 1.
+- Ties in influence keep their order, and so do records that only rounding could tell apart. But no
+  record comes before one whose distance is over about 1% larger, unless both are next to 0. So
+  where columns cancel enough for rounding to approach 1%, it may still split a tie.
 - A product in an interaction or a coefficient that's too large or small for a float is refused, as
   is any other figure that's too large. A tiny sum of squares or p-value rounds to 0.

@@ -38,7 +38,45 @@ internal fn measure(solution: Solution, row: [Entry], outcome: F64, position: Si
   influence
 }
 
-// Sorts the most influential record first. In an exact fit, only leverage tells records apart.
-internal fn Influence.rank_key(self) -> (Bool, F64) {
-  (@leverage < 1.0, -(@cooks_distance else @leverage))
+// Returns the `count` most influential records. `rounding` is the share by which a leverage may be
+// off, which decides what counts as a tie.
+internal fn ranking(influences: [Influence], count: Size, rounding: F64) -> List<Influence> {
+  var ranked = influences.sorted_by(record => (record.leverage < 1.0, -record.sway()))
+  var start = 0
+  while start < min(count, ranked.size) {
+    var end = start + 1
+    while end < ranked.size
+        and ranked[end - 1].ties_with(ranked[end], rounding)
+        and ranked[start].exceeds_by_at_most(ranked[end], widest_tie) {
+      end += 1
+    }
+
+    ranked[start..end].sort_by(record => record.position)
+    start = end
+  }
+
+  ranked.truncate(count)
+  ranked
+}
+
+// However much rounding there is, a run of ties spans no more than this share of its sway, which is
+// 1% of a Cook's distance.
+const widest_tie = 0.005
+
+// Rounding in a residual moves the sway by less than this, even if the residual should be 0.
+const negligible_sway = 1e-10
+
+// The root of Cook's distance, which is in proportion to the residual. In an exact fit, only
+// leverage tells records apart.
+fn Influence.sway(self) -> F64 { (@cooks_distance else @leverage).sqrt() }
+
+fn Influence.ties_with(self, next: Influence, rounding: F64) -> Bool {
+  if @leverage == 1.0 { return next.leverage == 1.0 }
+
+  // A distance divides by 1 - leverage, which magnifies the rounding in each of the two.
+  @exceeds_by_at_most(next, 2.0 * rounding / (1.0 - @leverage))
+}
+
+fn Influence.exceeds_by_at_most(self, other: Influence, share: F64) -> Bool {
+  @sway() - other.sway() <= share * @sway() + negligible_sway
 }

@@ -91,8 +91,9 @@ pub fn Model.summary(self) -> Text { report.summary(self) }
 
 // Returns up to `count` records, from the largest Cook's distance down. Those with a leverage of 1
 // have no distance, and come first, since each of them settles part of the model by itself.
+// Records that only rounding could tell apart keep their order.
 pub fn Model.most_influential(self, count: Size) -> List<Influence> {
-  @influences.sorted_by(record => record.rank_key()).first_items(count)
+  influence.ranking(@influences, count, @solution.rounding)
 }
 
 // Whether every term that uses the field has columns for this category.

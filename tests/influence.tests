@@ -1,4 +1,4 @@
-import linfit { Model, categorical, fit, numeric }
+import linfit { Model, Row, categorical, fit, interaction, numeric }
 import ./samples { agrees, longley_model, rows }
 
 fn ranking(model: Model, count: Size) -> List<Int> {
@@ -43,4 +43,40 @@ test "in an exact fit, records are ranked by leverage" {
   model = fit(rows("y x\n2 1\n4 2\n20 10\n6 3"), "y", [numeric("x")])
   expect model.influences.all(record => record.cooks_distance is none)
   expect ranking(model, 4) == [2, 0, 1, 3]
+}
+
+test "ties keep their order, though rounding makes their distances differ" {
+  origin = each(0, 1_800_000_000)
+  var text = "y x"
+  for at, y in [1, 2, 4, 2, 1] { text.add("\n{y} {origin + 600 * (at + 1)}") }
+  model = fit(rows(text), "y", [numeric("x")])
+  expect agrees(model.influences[0].cooks_distance, 15.0 / 16.0, 1e-8)
+
+  // A count that ends within a tie takes the earlier record.
+  count = each(0..6)
+  expect ranking(model, count) == [0, 4, 2, 1, 3][..count]
+}
+
+test "distances that differ in the eighth digit aren't tied" {
+  model = fit(rows("y x\n1 1\n2 2\n4 3\n2 4\n1 5.0000001"), "y", [numeric("x")])
+  expect ranking(model, 2) == [4, 0]
+}
+
+test "a long run of near ties doesn't carry a small distance ahead of a large one" {
+  // Rounding may be 1% here, and each record is under 0.1% further out than the one before it.
+  records = List.filled_by(1200, at => Row([
+    ("y", :number((1.0 + F64(at / 3) / 1000.0) * if at % 2 == 0 { 1.0 } else { -1.0 })),
+    ("t", :number(1.8e9 + 1500.0 * F64(at % 3))),
+  ]))
+
+  t = numeric("t")
+  model = fit(records, "y", [t, interaction(t, t)])
+  expect model.residual_df == 1197
+
+  var least = F64.infinity()
+  for record in model.most_influential(1200) {
+    distance = record.cooks_distance else panic("the fit isn't exact")
+    expect 0.99 * distance <= least
+    least = min(least, distance)
+  }
 }

@@ -145,6 +145,31 @@ test "Cook's distance is how far the fit moves without the record" (seed: u32) {
   }
 }
 
+test "records are ranked as the plain version ranks them, and ties keep their order" (seed: u32) {
+  var rng = random.new(seed)
+  study = random_study(edit rng)
+  span = Span(study.columns())
+  residuals = span.residuals(study.numbers("y"))
+
+  // This is in proportion to the root of Cook's distance, which the test above checks.
+  sways = List.filled_by(residuals.size, at => {
+    leverage = span.leverage(residuals.size, at)
+    if leverage > 1.0 - 1e-12 { return 1e100 }
+    if squares(residuals) < 1e-16 { return leverage }
+    residuals[at].abs() * leverage.sqrt() / (1.0 - leverage)
+  })
+
+  var left = List.filled_by(sways.size, at => at), expected = List<Int>()
+  while left.map(at => sways[at]).max() is some(largest) {
+    first = left.find_where(at => sways[at] >= largest - 1e-9) else panic("one is the largest")
+    expected.push(left.remove(first) + 1)
+  }
+
+  count = rng.below(sways.size + 2)
+  found = study.fitted().most_influential(count).map(record => Int(record.position))
+  expect found == expected.first_items(count)
+}
+
 test "a record is predicted exactly when adding it would keep no more columns" (seed: u32) {
   var rng = random.new(seed)
   study = random_study(edit rng)
