@@ -24,13 +24,12 @@ pub type Design { pub readonly terms: List<Expansion>, pub readonly labels: List
 // `categories` has the values that were seen for each categorical field. Returns none if there
 // would be more than max_columns, which is found before any label is made.
 pub fn Design.new(terms: [Term], categories: Map<Text, Set<Text>>, max_columns: Size) -> Design? {
+  claim if result is some(design) { design.expands(terms, categories) }
   claim if result is some(design) {
     every term in terms {
       every variable in term.factors {
         every category: Text {
-          if design.knows(variable.field, category) {
-            was_seen(categories, variable.field, category)
-          }
+          design.knows(variable.field, category) == was_seen(categories, variable.field, category)
         }
       }
     }
@@ -39,7 +38,10 @@ pub fn Design.new(terms: [Term], categories: Map<Text, Set<Text>>, max_columns: 
   if max_columns == 0 { return none }
 
   var expansions = List<Expansion>(), columns = 1
-  for term in terms {
+  for index, term in terms {
+    invariant expansions.size == index
+    invariant every i, expansion in expansions { expansion.expands(terms[i], categories) }
+
     factors = term.factors.map(variable => Factor(variable, categories))
     var width = 1
     for factor in factors { width = try width.checked_mul(factor.width()) }
@@ -148,6 +150,19 @@ fn multiply(product: Precise, x: F64) -> Precise? {
 
 pub spec fn was_seen(categories: Map<Text, Set<Text>>, field: Str, category: Str) -> Bool {
   categories.get(field) is some(seen) and seen.has(category)
+}
+
+// Whether there's an expansion for each term, in order, with just these categories.
+pub spec fn Design.expands(self, terms: [Term], categories: Map<Text, Set<Text>>) -> Bool {
+  @terms.size == terms.size and every i, term in terms { @terms[i].expands(term, categories) }
+}
+
+spec fn Expansion.expands(self, term: Term, categories: Map<Text, Set<Text>>) -> Bool {
+  @factors.size == term.factors.size and every i, factor in @factors {
+    factor.variable == term.factors[i] and every category: Text {
+      factor.places.has(category) == was_seen(categories, factor.variable.field, category)
+    }
+  }
 }
 
 // Whether every term that uses the field has columns for this category.

@@ -162,15 +162,13 @@ pub fn fit<R: Record>(
       and result.usable_rows + result.skipped.size == records.size
   }
 
-  // The model knows only categories that usable records have.
+  // The model knows the categories that usable records have, and no others.
   claim if succeeds {
     every term in terms {
       every variable in term.factors {
         every category: Text {
-          if result.knows(variable.field, category) {
-            any record in records {
-              is_usable(record, outcome, terms) and has_category(record, variable.field, category)
-            }
+          result.knows(variable.field, category) == any record in records {
+            is_usable(record, outcome, terms) and has_category(record, variable.field, category)
           }
         }
       }

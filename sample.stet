@@ -12,6 +12,21 @@ pub spec fn is_usable(record: any Record, outcome: Str, terms: [Term]) -> Bool {
   }
 }
 
+// Whether each category that the record has in a term's field is among these.
+pub spec fn has_all_of(
+  categories: Map<Text, Set<Text>>,
+  record: any Record,
+  terms: [Term],
+) -> Bool {
+  every term in terms {
+    every variable in term.factors {
+      if record.field(variable.field) is some(:category(held)) {
+        was_seen(categories, variable.field, held)
+      }
+    }
+  }
+}
+
 // The positions of the records that can and can't be used, and what the usable ones hold.
 pub data Sample {
   usable: List<Size> = [],
@@ -37,27 +52,55 @@ pub fn survey<R: Record>(records: [R], outcome: Str, terms: [Term]) -> Sample fa
     }
   }
 
+  claim if succeeds {
+    every record in records {
+      if is_usable(record, outcome, terms) { has_all_of(result.categories, record, terms) }
+    }
+  }
+
   variables = variables_of(outcome, terms)
   var sample = Sample {}
   for position, record in records {
     invariant sample.usable.size
       == records[..position].count(each => is_usable(each, outcome, terms))
+    invariant every done in records[..position] {
+      if is_usable(done, outcome, terms) { has_all_of(sample.categories, done, terms) }
+    }
 
     values = read_values(record, variables) catch problem { fail :bad_record(position, problem) }
     prove is_usable(record, outcome, terms) == not values.has(:missing)
     if values[0] is :number(y) and not values.has(:missing) {
       sample.usable.push(position)
       sample.outcomes.push(y)
-      for index, value in values {
-        :category(category) = value else continue
-        sample.categories.get_or_insert(variables[index].field, Set()).add(category)
-      }
+      note_categories(edit sample.categories, variables, values)
+      prove has_all_of(sample.categories, record, terms)
     } else {
       sample.skipped.push(position)
     }
   }
 
   sample
+}
+
+fn note_categories(edit categories: Map<Text, Set<Text>>, variables: [Variable], values: [Value]) {
+  require values.size == variables.size
+  claim every field: Text, category: Text {
+    was_seen(categories, field, category)
+      == (was_seen(old categories, field, category)
+        or any i, value in values { variables[i].field == field and value == :category(category) })
+  }
+
+  for index, value in values {
+    invariant every field: Text, category: Text {
+      was_seen(categories, field, category)
+        == (was_seen(old categories, field, category) or any i in 0..index {
+          variables[i].field == field and values[i] == :category(category)
+        })
+    }
+
+    :category(category) = value else continue
+    categories.get_or_insert(variables[index].field, Set()).add(category)
+  }
 }
 
 // Returns the outcome, and then each other variable that the terms name, once.
