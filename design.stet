@@ -9,6 +9,7 @@ pub const intercept_label = "(intercept)"
 
 // A variable, and the place of each of its categories in sorted order. A numeric one has none.
 type Factor { variable: Variable, places: Map<Text, Size> }
+  claim every place, entry in @places.entry_list() { entry.value == place }
 
 // A term's columns are first_column..first_column + width. Its last factor varies fastest.
 pub type Expansion {
@@ -17,14 +18,21 @@ pub type Expansion {
   pub readonly width: Size,
   factors: List<Factor>,
 }
+  claim @width == combinations(@factors)
 
 // Column 0 is the intercept, and each term's columns follow in order.
 pub type Design { pub readonly terms: List<Expansion>, pub readonly labels: List<Text> }
+  claim are_side_by_side(@terms, @labels.size)
+  claim @labels.size > 0 and @labels[0] == intercept_label
+  claim every term in @terms { term.is_labeled_in(@labels) }
 
 // `categories` has the values that were seen for each categorical field. Returns none if there
 // would be more than max_columns, which is found before any label is made.
 pub fn Design.new(terms: [Term], categories: Map<Text, Set<Text>>, max_columns: Size) -> Design? {
-  claim if result is some(design) { design.expands(terms, categories) }
+  claim if result is some(design) {
+    design.expands(terms, categories) and design.labels.size <= max_columns
+  }
+
   claim if result is some(design) {
     every term in terms {
       every variable in term.factors {
@@ -39,19 +47,31 @@ pub fn Design.new(terms: [Term], categories: Map<Text, Set<Text>>, max_columns: 
 
   var expansions = List<Expansion>(), columns = 1
   for index, term in terms {
-    invariant expansions.size == index
+    invariant expansions.size == index and are_side_by_side(expansions, columns)
     invariant every i, expansion in expansions { expansion.expands(terms[i], categories) }
 
     factors = term.factors.map(variable => Factor(variable, categories))
     var width = 1
-    for factor in factors { width = try width.checked_mul(factor.width()) }
+    for done, factor in factors {
+      invariant width == combinations(factors[..done])
+
+      width = try width.checked_mul(factor.width())
+    }
+
     if width > max_columns - columns { return none }
     expansions.push(Expansion { name: term.name(), first_column: columns, width, factors })
     columns += width
   }
 
   var labels: List<Text> = [intercept_label]
-  for expansion in expansions { labels.append(expansion.labels()) }
+  for index, expansion in expansions {
+    invariant labels.size == end_of(expansions, index)
+    invariant labels.size > 0 and labels[0] == intercept_label
+    invariant every done in expansions[..index] { done.is_labeled_in(labels) }
+
+    labels.append(expansion.labels())
+  }
+
   Design { terms: expansions, labels }
 }
 
@@ -63,7 +83,16 @@ fn Factor.new(variable: Variable, categories: Map<Text, Set<Text>>) -> Factor {
 
   var places = Map<Text, Size>()
   if categories.get(variable.field) is some(seen) {
-    for place, category in seen.keys().sorted() { places[category] = place }
+    in_order = seen.keys().sorted()
+    proof permutation_distinct(seen.keys(), in_order, category => category)
+    for place, category in in_order {
+      invariant places.size == place
+      invariant every i, entry in places.entry_list() {
+        entry.key == in_order[i] and entry.value == i
+      }
+
+      places[category] = place
+    }
   }
 
   Factor { variable, places }
@@ -77,6 +106,9 @@ fn Factor.width(self) -> Size {
 }
 
 fn Factor.labels(self) -> List<Text> {
+  claim result.size == @width()
+  claim every place, label in result { label.bytes == @label_at(place) }
+
   match @variable.kind {
     :numeric => [@variable.field]
     :categorical => @places.keys().map(category => "{@variable.field}[{category}]")
@@ -84,11 +116,19 @@ fn Factor.labels(self) -> List<Text> {
 }
 
 fn Expansion.labels(self) -> List<Text> {
+  claim result.size == @width
+  claim every offset, label in result { label.bytes == label_at(@factors, offset) }
+
   var labels: List<Text> = [""]
   for index, factor in @factors {
+    invariant labels.size == combinations(@factors[..index])
+    invariant every offset, label in labels { label.bytes == label_at(@factors[..index], offset) }
+
     separator = if index == 0 { "" } else { ":" }
     parts = factor.labels()
-    labels = labels.flat_map(start => parts.map(part => "{start}{separator}{part}"))
+    labels = List.filled_by(labels.size * parts.size, offset => {
+      "{labels[offset / parts.size]}{separator}{parts[offset % parts.size]}"
+    })
   }
 
   labels
@@ -97,6 +137,17 @@ fn Expansion.labels(self) -> List<Text> {
 // Returns one entry for the intercept and one for each term. The record's other columns are zero.
 pub fn Design.row(self, record: any Record) -> List<Entry> fails RecordProblem {
   claim if succeeds { result.size == @terms.size + 1 }
+  claim if succeeds { result[0].column == 0 and result[0].value == 1.0 }
+  claim if succeeds {
+    every i, term in @terms { term.first_column <= result[i + 1].column < term.end() }
+  }
+
+  claim if succeeds {
+    every i, term in @terms {
+      @labels[result[i + 1].column].bytes == label_for(record, term.factors)
+    }
+  }
+
   claim if succeeds {
     every field: Text, category: Text {
       if has_category(record, field, category) { @knows(field, category) }
@@ -113,6 +164,11 @@ pub fn Design.row(self, record: any Record) -> List<Entry> fails RecordProblem {
 }
 
 fn Expansion.entry(self, record: any Record) -> Entry fails RecordProblem {
+  claim if succeeds { @first_column <= result.column < @end() }
+  claim if succeeds {
+    label_at(@factors, result.column - @first_column) == label_for(record, @factors)
+  }
+
   claim if succeeds {
     every field: Text, category: Text {
       if has_category(record, field, category) { @knows(field, category) }
@@ -124,7 +180,10 @@ fn Expansion.entry(self, record: any Record) -> Entry fails RecordProblem {
   }
 
   var offset = 0, product = Precise { high: 1.0 }
-  for factor in @factors {
+  for index, factor in @factors {
+    invariant 0 <= offset < combinations(@factors[..index])
+    invariant label_at(@factors[..index], offset) == label_for(record, @factors[..index])
+
     field = factor.variable.field
     match read_value(record, factor.variable) {
       :number(x) => product = multiply(product, x) else fail :product_out_of_range(@name)
@@ -147,6 +206,74 @@ fn multiply(product: Precise, x: F64) -> Precise? {
 }
 
 // The claims above are written in terms of these definitions.
+
+// A term has a column for each way to choose a category from each of its categorical factors.
+spec fn combinations(factors: [Factor]) -> Int {
+  claim result >= 0
+
+  last = factors.last() else return 1
+  combinations(factors[..factors.size - 1]) * last.choices()
+}
+
+spec fn Factor.choices(self) -> Int {
+  if @variable.kind == :categorical { @places.size } else { 1 }
+}
+
+// The label that a record's own categories spell, such as "size:region[north]".
+spec fn label_for(record: any Record, factors: [Factor]) -> [u8] {
+  last = factors.last() else return []
+  field = last.variable.field
+  own = if record.field(field) is some(:category(held)) {
+    bracketed(field, held)
+  } else {
+    field.bytes
+  }
+
+  joined(label_for(record, factors[..factors.size - 1]), own, factors.size == 1)
+}
+
+// The label of a term's column. The offset's digits, in a mixed base, are the categories' places.
+spec fn label_at(factors: [Factor], offset: Int) -> [u8] {
+  last = factors.last() else return []
+  if last.choices() == 0 { return [] }
+  start = label_at(factors[..factors.size - 1], offset / last.choices())
+  joined(start, last.label_at(offset % last.choices()), factors.size == 1)
+}
+
+spec fn Factor.label_at(self, place: Int) -> [u8] {
+  if @variable.kind == :categorical and 0 <= place < @places.size {
+    bracketed(@variable.field, @places.entry_list()[place].key)
+  } else {
+    @variable.field.bytes
+  }
+}
+
+spec fn bracketed(field: Str, category: Str) -> [u8] {
+  field.bytes + ['['] + category.bytes + [']']
+}
+
+spec fn joined(start: [u8], part: [u8], is_first: Bool) -> [u8] {
+  if is_first { start + part } else { start + [':'] + part }
+}
+
+spec fn Expansion.is_labeled_in(self, labels: [Text]) -> Bool {
+  @end() <= labels.size and every column in @first_column..@end() {
+    labels[column].bytes == label_at(@factors, column - @first_column)
+  }
+}
+
+pub spec fn Expansion.end(self) -> Int { @first_column + @width }
+
+// Whether the terms fill the columns after the intercept, in order, with no gap or overlap.
+pub spec fn are_side_by_side(terms: [Expansion], columns: Int) -> Bool {
+  columns == end_of(terms, terms.size)
+    and every i, term in terms { term.first_column == end_of(terms, i) }
+}
+
+// The column after the intercept and the first `count` terms.
+pub spec fn end_of(terms: [Expansion], count: Int) -> Int {
+  if 0 < count <= terms.size { terms[count - 1].end() } else { 1 }
+}
 
 pub spec fn was_seen(categories: Map<Text, Set<Text>>, field: Str, category: Str) -> Bool {
   categories.get(field) is some(seen) and seen.has(category)

@@ -162,6 +162,13 @@ pub fn fit<R: Record>(
       and result.usable_rows + result.skipped.size == records.size
   }
 
+  // Each term is expanded, in order, over the categories that the usable records have.
+  claim if succeeds {
+    result.design.expands(terms, survey(records, outcome, terms).categories)
+  }
+
+  claim if succeeds { result.columns.size <= max_columns }
+
   // The model knows the categories that usable records have, and no others.
   claim if succeeds {
     every term in terms {
