@@ -266,8 +266,9 @@ pub spec fn Expansion.end(self) -> Int { @first_column + @width }
 
 // Whether the terms fill the columns after the intercept, in order, with no gap or overlap.
 pub spec fn are_side_by_side(terms: [Expansion], columns: Int) -> Bool {
-  columns == end_of(terms, terms.size)
-    and every i, term in terms { term.first_column == end_of(terms, i) }
+  columns == end_of(terms, terms.size) and every i, term in terms {
+    term.first_column == end_of(terms, i) and term.first_column > 0
+  }
 }
 
 // The column after the intercept and the first `count` terms.

@@ -1,6 +1,6 @@
 // Standard errors and tests, which assume independent normal noise with a constant variance.
 
-import ./design { Expansion }
+import ./design { Design, Expansion, end_of }
 import ./linfit { FitError }
 import ./numeric/distributions { f_tail, t_tails }
 import ./numeric/least_squares { Solution }
@@ -52,7 +52,44 @@ internal fn coefficient(solution: Solution, column: Size) -> Coefficient? fails 
   Coefficient { estimate, standard_error, t_test }
 }
 
-internal fn test_term(solution: Solution, term: Expansion) -> TermTest fails FitError {
+// Whether there's a test for each term, in order, whose df is the number of its kept columns.
+internal spec fn count_own_columns(tests: [TermTest], terms: [Expansion], kept: [Bool]) -> Bool {
+  tests.size == terms.size and every i, term in terms {
+    term.end() <= kept.size
+      and tests[i].term == term.name
+      and tests[i].df == kept[term.first_column..term.end()].count(is_kept => is_kept)
+  }
+}
+
+internal fn test_terms(solution: Solution, design: Design) -> List<TermTest> fails FitError {
+  proved require solution.survivors().size == design.labels.size
+  spec kept = solution.survivors()
+  claim if succeeds { count_own_columns(result, design.terms, kept) }
+  claim if succeeds {
+    result.sum(each => each.df) == kept[1..].count(is_kept => is_kept)
+  }
+
+  var tests = List<TermTest>()
+  for index, term in design.terms {
+    invariant count_own_columns(tests, design.terms[..index], kept)
+    invariant tests.sum(each => each.df)
+      == kept[1..end_of(design.terms, index)].count(is_kept => is_kept)
+
+    prove term.first_column == end_of(design.terms, index)
+    prove kept[1..term.end()] == kept[1..term.first_column] + kept[term.first_column..term.end()]
+    tests.push(test_term(solution, term))
+  }
+
+  tests
+}
+
+fn test_term(solution: Solution, term: Expansion) -> TermTest fails FitError {
+  proved require term.end() <= solution.survivors().size
+  claim if succeeds {
+    result.term == term.name
+      and result.df == solution.survivors()[term.first_column..term.end()].count(is_kept => is_kept)
+  }
+
   effects = kept_effects(solution, term.first_column, term.first_column + term.width)
   df = effects.size
   explained = length_of(effects)
@@ -76,8 +113,13 @@ internal fn r_squared(solution: Solution, outcomes: [F64]) -> F64? {
 }
 
 fn kept_effects(solution: Solution, start: Size, end: Size) -> List<F64> {
+  proved require start <= end <= solution.survivors().size
+  claim result.size == solution.survivors()[start..end].count(is_kept => is_kept)
+
   var effects = List<F64>()
   for column in start..end {
+    invariant effects.size == solution.survivors()[start..column].count(is_kept => is_kept)
+
     if solution.kept(column) is some(kept) { effects.push(kept.effect) }
   }
 

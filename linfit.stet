@@ -7,7 +7,7 @@
 pub module
 
 import ./design { Design }
-import ./inference
+import ./inference { count_own_columns }
 import ./influence
 import ./numeric/distributions { t_critical }
 import ./numeric/least_squares { Matrix, Solution }
@@ -79,7 +79,16 @@ pub type Model {
   solution: Solution,
 }
   claim @columns.map(column => column.label) == @design.labels
-  claim @residual_df == @usable_rows - @columns.count(column => column.coefficient is not none)
+  claim @columns.map(column => column.coefficient is not none) == @solution.survivors()
+  claim @residual_df == @usable_rows - kept_count(@columns)
+  // The intercept always survives, and each other kept column counts toward its own term.
+  claim @columns.size > 0 and @columns[0].coefficient is not none
+  claim count_own_columns(@tests, @design.terms, @solution.survivors())
+  claim @tests.sum(each => each.df) == kept_count(@columns) - 1
+
+spec fn kept_count(columns: [Column]) -> Int {
+  columns.count(column => column.coefficient is not none)
+}
 
 // Returns the first column with this label, if there is one.
 pub fn Model.column(self, label: Str) -> Column? {
@@ -188,7 +197,13 @@ pub fn fit<R: Record>(
     Design.new(terms, sample.categories, max_columns) else fail :too_many_columns(max_columns)
 
   var matrix = Matrix { width: design.labels.size, row_size: terms.size + 1, has_intercept: true }
-  for position in sample.usable {
+  for done, position in sample.usable {
+    invariant done == 0
+      or (matrix.entries.size > 0
+        and matrix.entries[0].column == 0
+        and matrix.entries[0].value == 1.0)
+    invariant done > 0 or matrix.entries.is_empty()
+
     row = design.row(records[position]) catch problem { fail :bad_record(position, problem) }
     matrix.entries.append(row)
   }
@@ -205,7 +220,7 @@ pub fn fit<R: Record>(
 
   Model {
     columns,
-    tests: design.terms.map(term => inference.test_term(solution, term)),
+    tests: inference.test_terms(solution, design),
     usable_rows: sample.usable.size,
     skipped: sample.skipped,
     residual_df: solution.residual_df,

@@ -49,6 +49,8 @@ type Projection { along: List<F64>, rest: List<F64>, length: F64, combination: C
 fn length_of(xs: [F64]) -> F64 { math.dot(xs, xs).sqrt() }
 
 fn Basis.project(self, column: [F64]) -> Projection {
+  claim result.along.size == @triangle.size and result.combination.weights.size == @triangle.size
+
   var along = copy column
   for k, reflection in @reflections { reflection.apply(edit along[k], edit along[k + 1..]) }
   rest = along.split_off(@reflections.size)
@@ -74,7 +76,10 @@ fn Basis.rounding(self) -> F64 {
   tolerance + 8.0 * F64.epsilon() * (ratios.max() else 0.0)
 }
 
-fn Projection.is_implied(self) -> Bool { length_of(@rest) <= @combination.slack }
+// It takes at least one column to imply one that isn't empty.
+fn Projection.is_implied(self) -> Bool {
+  @along.size > 0 and length_of(@rest) <= @combination.slack
+}
 
 fn Basis.add(edit self, projection: Projection) {
   var diagonal = projection.rest[0]
@@ -119,6 +124,23 @@ pub type Solution {
   // The share by which rounding could have changed a leverage.
   pub readonly rounding: F64,
 }
+  claim are_accounted_for(@columns, @dependences)
+
+// Whether the implied columns are those with a dependence, and each is made from just the kept
+// columns before it. So a later column never displaces an earlier one.
+spec fn are_accounted_for(columns: [Column], dependences: [Dependence]) -> Bool {
+  every dependence in dependences {
+    dependence.column < columns.size
+      and columns[dependence.column] is :implied
+      and dependence.combination.weights.size
+        == columns[..dependence.column].count(each => each is :kept(_, _))
+  }
+    and every index, column in columns {
+      if column is :implied {
+        any dependence in dependences { dependence.column == index }
+      }
+    }
+}
 
 // Whether each of the matrix's columns was kept.
 pub spec fn Solution.survivors(self) -> [Bool] { @columns.map(column => column is :kept(_, _)) }
@@ -128,6 +150,14 @@ pub fn solve(matrix: Matrix, outcomes: [F64]) -> Solution {
   require matrix.entries.size == outcomes.size * matrix.row_size
   claim result.survivors().size == matrix.width
   claim result.residual_df == outcomes.size - result.survivors().count(is_kept => is_kept)
+
+  // A column that isn't all zeros is left out only if one before it was kept.
+  claim every entry in matrix.entries {
+    if entry.value.abs() > 0.0 {
+      entry.column < matrix.width
+        and any earlier in 0..=entry.column { result.survivors()[earlier] }
+    }
+  }
 
   exponents = column_exponents(matrix)
   outcome_exponent = (outcomes.map(y => y.abs()).max() else 0.0).frexp().1
@@ -141,6 +171,15 @@ pub fn solve(matrix: Matrix, outcomes: [F64]) -> Solution {
   for column, column_exponent in exponents {
     invariant columns.size == column
     invariant basis.lengths.size == columns.count(each => each is :kept(_, _))
+    invariant basis.triangle.size == basis.lengths.size
+    invariant are_accounted_for(columns, dependences)
+    invariant basis.lengths.size == 0
+      or any earlier in 0..column { columns[earlier] is :kept(_, _) }
+    invariant every done in 0..column {
+      outcomes.is_empty()
+        or exponents[done] is none
+        or any earlier in 0..=done { columns[earlier] is :kept(_, _) }
+    }
 
     exponent = column_exponent else {
       columns.push(:empty)
@@ -182,9 +221,20 @@ fn mean_of(xs: [F64]) -> F64 { xs[0] + math.sum_of(xs, x => x - xs[0]) / F64(xs.
 
 // Returns the power of two that's just above each column's entries, or none if they're all zero.
 fn column_exponents(matrix: Matrix) -> List<Int?> {
+  claim result.size == matrix.width
+  claim every entry in matrix.entries {
+    entry.column < matrix.width
+      and (not (entry.value.abs() > 0.0) or result[entry.column] is not none)
+  }
+
   var largest = List.filled(matrix.width, 0.0)
-  for entry in matrix.entries {
-    largest[entry.column] = max(largest[entry.column], entry.value.abs())
+  for index, entry in matrix.entries {
+    invariant every x in largest { x >= 0.0 }
+    invariant every done in matrix.entries[..index] {
+      done.column < matrix.width and (not (done.value.abs() > 0.0) or largest[done.column] > 0.0)
+    }
+
+    if entry.value.abs() > largest[entry.column] { largest[entry.column] = entry.value.abs() }
   }
 
   largest.map(x => if x > 0.0 { some(x.frexp().1) } else { none })
@@ -273,6 +323,8 @@ pub fn Solution.own_leverage(self, row: [Entry]) -> F64 {
 // Returns a column that was left out, and in which this row isn't what its other columns imply.
 // The matrix says nothing about such a row: its value would depend on which column was left out.
 pub fn Solution.broken_column(self, row: [Entry], leverage: F64) -> Size? {
+  claim if result is some(column) { column < @survivors().size and not @survivors()[column] }
+
   for entry in row {
     if @columns[entry.column] is :empty and entry.value != 0.0 { return entry.column }
   }

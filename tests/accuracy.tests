@@ -42,6 +42,19 @@ test "a column is redundant just when the kept ones before it imply it" (seed: u
   }
 }
 
+test "later terms never displace an earlier column, and a repeated term adds none" (seed: u32) {
+  var rng = random.new(seed)
+  study = distant_study(edit rng)
+  kept = study.fitted().columns.map(column => not column.is_redundant())
+
+  fewer = Study { ..study, terms: study.terms[..rng.below(study.terms.size + 1)] }.fitted()
+  expect fewer.columns.map(column => not column.is_redundant()) == kept[..fewer.columns.size]
+
+  twice = Study { ..study, terms: study.terms + study.terms }.fitted()
+  expect twice.columns.map(column => not column.is_redundant())
+    == kept + List.filled(kept.size - 1, false)
+}
+
 test "residuals, their standard deviation and R squared are the exact ones" (seed: u32) {
   check_residuals(seed)
 }
