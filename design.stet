@@ -2,7 +2,7 @@
 
 import ./numeric/least_squares { Entry }
 import ./numeric/precise { Precise }
-import ./records { Record, RecordProblem, Variable, has_category, read_value }
+import ./records { Record, RecordProblem, Variable, has_category, is_flaw, read_value, supplies }
 import ./terms { Term }
 
 pub const intercept_label = "(intercept)"
@@ -158,6 +158,9 @@ pub fn Design.row(self, record: any Record) -> List<Entry> fails RecordProblem {
     has_category(record, field, category) and not @knows(field, category)
   }
 
+  claim if succeeds { @is_supplied_by(record) }
+  claim if fails problem { @rejects(record, problem) }
+
   var entries: List<Entry> = [Entry { column: 0, value: 1.0 }]
   for term in @terms { entries.push(term.entry(record)) }
   entries
@@ -179,10 +182,15 @@ fn Expansion.entry(self, record: any Record) -> Entry fails RecordProblem {
     has_category(record, field, category) and not @knows(field, category)
   }
 
+  claim if succeeds { @is_supplied_by(record) }
+  claim if fails problem { @rejects(record, problem) }
+
   var offset = 0, product = Precise { high: 1.0 }
   for index, factor in @factors {
     invariant 0 <= offset < combinations(@factors[..index])
     invariant label_at(@factors[..index], offset) == label_for(record, @factors[..index])
+    invariant product == Precise { high: 1.0 }
+      or any done in @factors[..index] { done.variable.kind == :numeric }
 
     field = factor.variable.field
     match read_value(record, factor.variable) {
@@ -200,6 +208,8 @@ fn Expansion.entry(self, record: any Record) -> Entry fails RecordProblem {
 
 // Returns none on overflow, and on underflow too, since a column of zeros would pass for redundant.
 fn multiply(product: Precise, x: F64) -> Precise? {
+  if product == Precise { high: 1.0 } { return Precise { high: x } }
+
   next = product.times(Precise { high: x })
   underflows = product.high != 0.0 and next.high.abs() < min(F64.smallest_normal(), x.abs())
   if next.high.is_finite() and not underflows { next } else { none }
@@ -301,5 +311,32 @@ pub spec fn Design.knows(self, field: Str, category: Str) -> Bool {
 spec fn Expansion.knows(self, field: Str, category: Str) -> Bool {
   every factor in @factors {
     if factor.variable.field == field { factor.places.has(category) }
+  }
+}
+
+// Whether the record has a value of the right kind for each field that a term names.
+pub spec fn Design.is_supplied_by(self, record: any Record) -> Bool {
+  every term in @terms { term.is_supplied_by(record) }
+}
+
+spec fn Expansion.is_supplied_by(self, record: any Record) -> Bool {
+  every factor in @factors { supplies(record, factor.variable) }
+}
+
+// Whether the problem is a reason for which one of the terms can't give this record a column.
+pub spec fn Design.rejects(self, record: any Record, problem: RecordProblem) -> Bool {
+  any term in @terms { term.rejects(record, problem) }
+}
+
+spec fn Expansion.rejects(self, record: any Record, problem: RecordProblem) -> Bool {
+  match problem {
+    :unseen_category(field, category) =>
+      has_category(record, field, category) and not @knows(field, category)
+    // Only a product of two numbers can be out of range.
+    :product_out_of_range(name) => name == @name and any i, factor in @factors {
+      factor.variable.kind == :numeric
+        and any earlier in @factors[..i] { earlier.variable.kind == :numeric }
+    }
+    else => any factor in @factors { is_flaw(problem, record, factor.variable) }
   }
 }

@@ -10,7 +10,7 @@ import ./design { Design }
 import ./inference { count_own_columns }
 import ./influence
 import ./numeric/distributions { t_critical }
-import ./numeric/least_squares { Matrix, Solution }
+import ./numeric/least_squares { Entry, Matrix, Solution }
 import ./records { Variable, has_category }
 import ./report
 import ./sample { is_usable, survey }
@@ -126,14 +126,33 @@ pub data Prediction {
 pub fn Model.predict(self, record: any Record, level: Level = 0.95) -> Prediction
     fails RecordProblem {
   // Only known categories are predicted, and a refusal names a category that isn't known.
-  claim if succeeds {
-    every field: Text, category: Text {
-      if has_category(record, field, category) { @knows(field, category) }
+  claim if succeeds { @design.is_supplied_by(record) and @knows_all_of(record) }
+  claim if fails RecordProblem.unseen_category(field, category) {
+    has_category(record, field, category) and not @knows(field, category)
+  }
+
+  // A record that's otherwise sound gets just that refusal, unless a product is out of range first.
+  claim if @design.is_supplied_by(record) and not @knows_all_of(record) {
+    fails RecordProblem.unseen_category(_, _) or fails RecordProblem.product_out_of_range(_)
+  }
+
+  // Every refusal has a cause.
+  claim if fails problem {
+    match problem {
+      :not_estimable(label) => any column in @columns {
+        column.label == label and column.coefficient is none
+      }
+      :prediction_out_of_range => @design.is_supplied_by(record) and @knows_all_of(record)
+      else => @design.rejects(record, problem)
     }
   }
 
-  claim if fails RecordProblem.unseen_category(field, category) {
-    has_category(record, field, category) and not @knows(field, category)
+  // A record that keeps the relations between the columns is predicted, if floats can hold that.
+  claim if @design.row(record) returns row {
+    if @solution.broken_column(row, @solution.leverage_at(row)) is none
+        and @is_in_range(row, level) {
+      succeeds and identical(result.value, @solution.value_at(row))
+    }
   }
 
   row = @design.row(record)
@@ -151,6 +170,24 @@ pub fn Model.predict(self, record: any Record, level: Level = 0.95) -> Predictio
     interval: interval_around(value, margin * (1.0 + leverage).sqrt()),
     mean_interval: interval_around(value, margin * leverage.sqrt()),
   }
+}
+
+spec fn Model.knows_all_of(self, record: any Record) -> Bool {
+  every field: Text, category: Text {
+    if has_category(record, field, category) { @knows(field, category) }
+  }
+}
+
+// Whether floats can hold the row's value, its leverage and the ends of both intervals.
+spec fn Model.is_in_range(self, row: [Entry], level: Level) -> Bool {
+  value = @solution.value_at(row)
+  leverage = @solution.leverage_at(row)
+  if not value.is_finite() or not leverage.is_finite() { return false }
+
+  sd = @residual_sd else return true
+  margin = t_critical(level, @residual_df) * sd
+  (value.abs() + margin * (1.0 + leverage).sqrt()).is_finite()
+    and (value.abs() + margin * leverage.sqrt()).is_finite()
 }
 
 fn interval_around(value: F64, margin: F64) -> Interval fails RecordProblem {

@@ -55,6 +55,31 @@ pub spec fn has_category(record: any Record, field: Str, category: Str) -> Bool 
   record.field(field) is some(:category(held)) and held == category
 }
 
+// Whether the record has a value that a model can use for this variable.
+pub spec fn supplies(record: any Record, variable: Variable) -> Bool {
+  match record.field(variable.field) {
+    some(:number(x)) => variable.kind == :numeric and x.is_finite()
+    some(:category(_)) => variable.kind == :categorical
+    else => false
+  }
+}
+
+// Whether the problem names this variable's field, and says truly why the record doesn't supply it.
+pub spec fn is_flaw(problem: RecordProblem, record: any Record, variable: Variable) -> Bool {
+  value = record.field(variable.field)
+  match problem {
+    :no_such_field(field) => field == variable.field and value is none
+    :missing(field) => field == variable.field and value is some(:missing)
+    :not_finite(field) =>
+      field == variable.field and value is some(:number(x)) and not x.is_finite()
+    :not_a_number(field) =>
+      field == variable.field and variable.kind == :numeric and value is some(:category(_))
+    :not_a_category(field) =>
+      field == variable.field and variable.kind == :categorical and value is some(:number(_))
+    else => false
+  }
+}
+
 // Returns the record's value for a variable, which is missing or else of the variable's kind.
 pub fn read_value(record: any Record, variable: Variable) -> Value fails RecordProblem {
   value = record.field(variable.field) else fail :no_such_field(variable.field)
