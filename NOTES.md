@@ -25,6 +25,8 @@
 - Every model has an intercept.
 - A column counts as implied if changing it and the columns that make it up by 2e-14 of their
   lengths would make that exact. A copy that was rounded more coarsely is a column of its own.
+- A record that's predicted has to keep each such relation about as closely. Where the columns in
+  it nearly cancel, it gets only what rounding and the fitted records needed, and 1e-6 more.
 - A fit is exact if the outcome is implied in that sense, and the residuals' length is also at most
   1e-12 of the outcome's variation about its mean.
 - Categories are compared and sorted byte by byte, so "North" isn't "north", and "10" is before "9".

@@ -81,6 +81,14 @@ fn Projection.is_implied(self) -> Bool {
   @along.size > 0 and length_of(@rest) <= @combination.slack
 }
 
+// Returns the combination that a new row is held to. Where its columns nearly cancel, the whole
+// slack could excuse a 0 in place of a 1, so it gets little more than the matrix's own rows need.
+fn Projection.relation(self) -> Combination {
+  rounding = @combination.slack / tolerance * 4.0 * F64.epsilon()
+  needed = length_of(@rest) + rounding + 1e-6 * @length
+  Combination { ..@combination, slack: min(@combination.slack, needed) }
+}
+
 fn Basis.add(edit self, projection: Projection) {
   var diagonal = projection.rest[0]
   @reflections.push(Reflection.clearing(edit diagonal, projection.rest[1..]))
@@ -192,7 +200,7 @@ pub fn solve(matrix: Matrix, outcomes: [F64]) -> Solution {
     // As many kept columns as rows imply every other column, whatever rounding has left of it.
     if basis.lengths.size == outcomes.size or projection.is_implied() {
       columns.push(:implied)
-      dependences.push(Dependence { column, exponent, combination: projection.combination })
+      dependences.push(Dependence { column, exponent, combination: projection.relation() })
     } else {
       columns.push(:kept(basis.lengths.size, exponent))
       basis.add(projection)

@@ -16,6 +16,13 @@ fn own_length(columns: [Vector], index: Size) -> F64 {
   ExactFit(columns[..index] + columns[index + 1..], columns[index]).squares().sqrt()
 }
 
+// The lengths of a column and of those that make it up, which the tolerance is a share of.
+fn combined_length(columns: [Vector], made: ExactFit, values: Vector) -> F64 {
+  var total = length_of(values)
+  for k, weight in made.weights { total += weight.abs() * length_of(columns[k]) }
+  total
+}
+
 // The share of a figure that floats may lose, which grows as columns come near implying each other.
 fn allowed_share(columns: [Vector]) -> F64 {
   ratios = List.filled_by(columns.size, k => length_of(columns[k]) / own_length(columns, k))
@@ -29,8 +36,7 @@ test "a column is redundant just when the kept ones before it imply it" (seed: u
   for column in study.fitted().columns {
     values = column_of(study.records, column.label)
     made = ExactFit(earlier, values)
-    var lengths = length_of(values)
-    for k, weight in made.weights { lengths += weight.abs() * length_of(earlier[k]) }
+    lengths = combined_length(earlier, made, values)
 
     // The line is at 2e-14, and rounding may move it a little.
     if column.is_redundant() {
@@ -126,6 +132,69 @@ test "leverages and standard errors lose only the digits that the columns cancel
   for index, found in model.columns.filter_map(column => column.coefficient) {
     expect agrees(found.standard_error, sd / own_length(columns, index), allowed)
   }
+}
+
+test "each term's sum of squares loses only the digits that the columns cancel" (seed: u32) {
+  var rng = random.new(seed)
+  study = distant_study(edit rng)
+  model = study.fitted()
+  columns = kept_columns(study, model)
+  ys = column_of(study.records, "y")
+  variation = ExactFit(columns[..1], ys).squares()
+
+  var start = 1
+  for term in model.tests {
+    end = start + term.df
+    explained = ExactFit(columns[..start], ys).squares() - ExactFit(columns[..end], ys).squares()
+    expect term.sum_of_squares.is_near(explained, allowed_share(columns[..end]) * variation)
+    start = end
+  }
+}
+
+test "a record that was fitted is predicted, with the exact fitted value" (seed: u32) {
+  var rng = random.new(seed)
+  study = distant_study(edit rng)
+  model = study.fitted()
+  columns = kept_columns(study, model)
+  ys = column_of(study.records, "y")
+  residuals = ExactFit(columns, ys).residuals
+  variation = ExactFit(columns[..1], ys).squares().sqrt()
+  for at, y in study.numbers("y") {
+    value = model.predict(study.records[at]).value
+    expect value.is_near(y - residuals[at], 1e-15 * y.abs() + 1e-10 * variation)
+  }
+}
+
+test "a new mix of fields is refused just when it breaks an exact relation" (seed: u32) {
+  var rng = random.new(seed)
+  study = distant_study(edit rng)
+  model = study.fitted()
+  var record = copy study.records[0]
+  for field in ["x", "z", "g", "h"] {
+    record.values[field] = study.records[rng.below(study.records.size)].values[field]
+  }
+
+  larger = study.records + [record]
+  kept = model.columns.filter(column => not column.is_redundant())
+  before = kept_columns(study, model)
+  after = kept.map(column => column_of(larger, column.label))
+  var is_kept = true, is_broken = false
+  for column in model.columns {
+    if not column.is_redundant() { continue }
+
+    // A column that's implied only within the tolerance has no exact relation to keep.
+    if ExactFit(before, column_of(study.records, column.label)).squares() > 0.0 { return }
+    values = column_of(larger, column.label)
+    made = ExactFit(after, values)
+    off = made.squares().sqrt()
+    lengths = combined_length(after, made, values)
+    if off > 0.0 { is_kept = false }
+    if off > min(1e-12 * lengths, 1e-14 * lengths + 1e-5 * length_of(values)) { is_broken = true }
+  }
+
+  // In between, a relation is kept within the tolerance, as when a time's square is off by 1.
+  if is_kept { expect model.predict(record) succeeds }
+  if is_broken { expect model.predict(record) fails :not_estimable(_) }
 }
 
 // One reading every ten minutes.

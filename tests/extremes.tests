@@ -1,4 +1,5 @@
-import linfit { Row, categorical, fit, interaction, numeric }
+import linfit { Model, Row, categorical, fit, interaction, numeric }
+import ./samples { rows }
 
 // Numbers of wildly different sizes, and ones that differ only in their last digits.
 data Number { digits: i8, power: i8, is_offset: Bool }
@@ -20,6 +21,32 @@ fn Point.row(self) -> Row {
 
 fn is_sound(figure: F64?) -> Bool { figure.map(x => x.is_finite()) else true }
 
+fn length_of(xs: [F64]) -> F64 {
+  var length = 0.0
+  for x in xs { length = length.hypot(x) }
+  length
+}
+
+// The figures for the whole fit have to agree with the residuals that it reports.
+fn check_residuals(model: Model, ys: [F64]) {
+  offsets = ys.map(y => y - ys[0])
+  mean = offsets.sum() / F64(ys.size)
+  variation = length_of(offsets.map(offset => offset - mean))
+  residuals = length_of(model.influences.map(record => record.residual))
+  if model.residual_sd is some(sd) and sd > 0.0 {
+    // Sums have 32 digits, so a residual that's far below the outcome's last digit has few.
+    expected = residuals / F64(model.residual_df).sqrt()
+    expect sd.is_near(expected, 1e-10 * expected + 1e-15 * variation)
+  } else {
+    expect residuals <= 1e-12 * variation
+  }
+
+  expect (model.r_squared is none) == (variation == 0.0)
+  if model.r_squared is some(share) {
+    expect share.is_near(1.0 - (residuals / variation).powi(2), 1e-10)
+  }
+}
+
 test "extreme numbers give finite figures, or are refused as out of range" (
   first: Point,
   rest: List<Point>,
@@ -40,6 +67,7 @@ test "extreme numbers give finite figures, or are refused as out of range" (
 
   expect model.tests.all(term => 0.0 <= (term.f_test?.p_value else 0.0) <= 1.0)
   expect 0.0 <= (model.r_squared else 0.0) <= 1.0
+  check_residuals(model, ([first].list() + rest).map(point => point.y.value()))
   for record in model.influences {
     expect 0.0 <= record.leverage <= 1.0 and is_sound(record.cooks_distance)
 
@@ -47,4 +75,19 @@ test "extreme numbers give finite figures, or are refused as out of range" (
     prediction = model.predict(records[record.position])
     expect prediction.value == record.fitted and is_sound(prediction.interval?.high)
   }
+}
+
+test "residuals 23 digits below the outcome agree with their standard deviation" {
+  data = rows("""
+    y x z g
+    1e12 999999999996.3 0 a
+    1e12 1000000000004.4 1e12 a
+    1e12 0 999999999996.5 b
+    1e12 0 1000000000001.6 b
+    999999999998.2 999999999999.3 999999999996.1 a
+    """)
+
+  model = fit(data, "y", [numeric("x"), categorical("g"), numeric("z")])
+  expect model.residual_sd is some(sd) and sd > 0.0
+  check_residuals(model, [1e12, 1e12, 1e12, 1e12, 999999999998.2])
 }

@@ -54,6 +54,14 @@ test "a record has to keep the relation that made a column redundant" {
   expect model.predict(row("feet inches\n0.3 3.600001")) fails :not_estimable("inches")
 }
 
+test "a relation that runs through a parabola in Unix time still has to be kept" {
+  data = rows("y t open\n1 1800001803 0\n2 1799999399 1\n4 1800000000 0\n3 1800001803 0")
+  t = numeric("t")
+  model = fit(data, "y", [t, interaction(t, t), numeric("open")])
+  expect agrees(model.predict(row("t open\n1799999399 1")).value, 2.0)
+  expect model.predict(row("t open\n1799999399 0")) fails :not_estimable("open")
+}
+
 test "a town can't be moved to another state" {
   data = rows("y town state\n1 a x\n2 a x\n4 b x\n9 c z")
   model = fit(data, "y", [categorical("town"), categorical("state")])
