@@ -71,6 +71,8 @@ test "a fit that misses by 2e-14 of the variation may count as exact" {
   check_residuals(1748516173)
 }
 
+test "a residual 24 digits below the outcome is still measured" { check_residuals(659949853) }
+
 fn check_residuals(seed: u32) {
   var rng = random.new(seed)
   study = distant_study(edit rng)
@@ -89,7 +91,10 @@ fn check_residuals(seed: u32) {
   if model.residual_sd == 0.0 {
     expect exact.squares().sqrt() <= 1e-12 * variation.sqrt()
   } else if df > 0 {
-    expect agrees(model.residual_sd, (exact.squares() / F64(df)).sqrt())
+    // Sums have 32 digits, so a residual that's far below the outcome's last digit has few.
+    expected = (exact.squares() / F64(df)).sqrt()
+    expect expected > 0.0
+    expect agrees(model.residual_sd, expected, 1e-10 + 1e-15 * variation.sqrt() / expected)
   }
 
   expect (model.r_squared is none) == (variation == 0.0)
