@@ -161,7 +161,9 @@ pub fn Design.row(self, record: any Record) -> List<Entry> fails RecordProblem {
   claim if succeeds { @is_supplied_by(record) }
   claim if fails problem { @rejects(record, problem) }
 
-  var entries: List<Entry> = [Entry { column: 0, value: 1.0 }]
+  var entries = List<Entry>()
+  entries.reserve(@terms.size + 1)
+  entries.push(Entry { column: 0, value: 1.0 })
   for term in @terms { entries.push(term.entry(record)) }
   entries
 }

@@ -234,6 +234,7 @@ pub fn fit<R: Record>(
     Design.new(terms, sample.categories, max_columns) else fail :too_many_columns(max_columns)
 
   var matrix = Matrix { width: design.labels.size, row_size: terms.size + 1, has_intercept: true }
+  matrix.entries.reserve(sample.usable.size * matrix.row_size)
   for done, position in sample.usable {
     invariant done == 0
       or (matrix.entries.size > 0

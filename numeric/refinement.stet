@@ -33,10 +33,13 @@ fn Fit.refine(edit self, basis: Basis, matrix: Matrix, columns: [Column], outcom
     slack = tolerance * (outcome_length + basis.combined_length(@weights.map(w => w.value())))
     if misfit.length <= min(slack, negligible_share * @variation) { return 0.0 }
 
-    // A move is at right angles to what it leaves, so it changed the length by the square of its
-    // share. It was itself off by a share of `rounding`, which is what the next one would mend.
+    // A move is off by a share of `rounding`, which is all that the next one would mend. It's at
+    // right angles to the residuals that it leaves, so their length needs no pass of its own.
     share = move_length / misfit.length
-    if share * max(share, rounding) <= 1e-12 { break }
+    if share <= 0.001 and share * rounding <= 1e-12 {
+      return misfit.length * (1.0 - share * share).sqrt()
+    }
+
     misfit = @misfit(matrix, columns, outcomes)
   }
 
