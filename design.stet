@@ -122,6 +122,8 @@ fn Expansion.labels(self) -> List<Text> {
   var labels: List<Text> = [""]
   for index, factor in @factors {
     invariant labels.size == combinations(@factors[..index])
+
+    // Each factor adds a digit to the offset, just as it does in `entry`.
     invariant every offset, label in labels { label.bytes == label_at(@factors[..index], offset) }
 
     separator = if index == 0 { "" } else { ":" }

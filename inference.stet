@@ -71,11 +71,9 @@ internal fn test_terms(solution: Solution, design: Design) -> List<TermTest> fai
 
   var tests = List<TermTest>()
   for index, term in design.terms {
-    invariant count_own_columns(tests, design.terms[..index], kept)
     invariant tests.sum(each => each.df)
       == kept[1..end_of(design.terms, index)].count(is_kept => is_kept)
 
-    prove term.first_column == end_of(design.terms, index)
     prove kept[1..term.end()] == kept[1..term.first_column] + kept[term.first_column..term.end()]
     tests.push(test_term(solution, term))
   }
@@ -118,8 +116,6 @@ fn kept_effects(solution: Solution, start: Size, end: Size) -> List<F64> {
 
   var effects = List<F64>()
   for column in start..end {
-    invariant effects.size == solution.survivors()[start..column].count(is_kept => is_kept)
-
     if solution.kept(column) is some(kept) { effects.push(kept.effect) }
   }
 

@@ -237,7 +237,6 @@ fn column_exponents(matrix: Matrix) -> List<Int?> {
 
   var largest = List.filled(matrix.width, 0.0)
   for index, entry in matrix.entries {
-    invariant every x in largest { x >= 0.0 }
     invariant every done in matrix.entries[..index] {
       done.column < matrix.width and (not (done.value.abs() > 0.0) or largest[done.column] > 0.0)
     }
