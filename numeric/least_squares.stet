@@ -159,10 +159,11 @@ pub fn solve(matrix: Matrix, outcomes: [F64]) -> Solution {
   claim result.survivors().size == matrix.width
   claim result.residual_df == outcomes.size - result.survivors().count(is_kept => is_kept)
 
-  // A column that isn't all zeros is left out only if one before it was kept.
+  // A column that isn't all zeros is left out only as implied, and if one before it was kept.
   claim every entry in matrix.entries {
     if entry.value.abs() > 0.0 {
       entry.column < matrix.width
+        and result.columns[entry.column] is not :empty
         and any earlier in 0..=entry.column { result.survivors()[earlier] }
     }
   }
@@ -181,6 +182,7 @@ pub fn solve(matrix: Matrix, outcomes: [F64]) -> Solution {
     invariant basis.lengths.size == columns.count(each => each is :kept(_, _))
     invariant basis.triangle.size == basis.lengths.size
     invariant are_accounted_for(columns, dependences)
+    invariant every done, decided in columns { (decided is :empty) == (exponents[done] is none) }
     invariant basis.lengths.size == 0
       or any earlier in 0..column { columns[earlier] is :kept(_, _) }
     invariant every done in 0..column {
