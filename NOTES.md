@@ -10,6 +10,8 @@
   before it don't? So the order of the terms matters, as it does for redundancy.
 - **What is a usable row?** A record with no missing value in the outcome or in a field that a term
   names. A NaN or an infinity isn't taken for a missing value, and is refused.
+- **How nearly must earlier columns imply a column?** Here it's to 2e-14, as given below. So the
+  square of Unix times that span a few minutes is redundant, though exact arithmetic would keep it.
 
 ## Rules that must always hold
 1. Every expanded column appears once, either with a coefficient or marked redundant.
@@ -18,8 +20,8 @@
 4. Predicting for a category never seen in fitting is refused by name.
 5. The coefficients are the least-squares ones, whatever units the fields are in.
 6. A figure that the records can't determine is refused or absent. It's never a NaN or a guess.
-7. `residual_sd` and `r_squared` agree with the residuals that the model reports, and real noise is
-   never taken for an exact fit.
+7. `residual_sd` and `r_squared` agree with the residuals that the model reports, and a fit is
+   called exact only if they're negligible, as given below.
 
 ## Other rules that a user would notice
 - Every model has an intercept.
@@ -27,8 +29,8 @@
   lengths would make that exact. A copy that was rounded more coarsely is a column of its own.
 - A record that's predicted has to keep each such relation about as closely. Where the columns in
   it nearly cancel, it gets only what rounding and the fitted records needed, and 1e-6 more.
-- A fit is exact if the outcome is implied in that sense, and the residuals' length is also at most
-  1e-12 of the outcome's variation about its mean.
+- A fit is exact if the outcome is implied as a column would be, and the residuals' length is also
+  at most 1e-12 of the outcome's variation about its mean.
 - Categories are compared and sorted byte by byte, so "North" isn't "north", and "10" is before "9".
   An empty text is a category. A category that only skipped records have gets no column.
 - A number in a categorical field, a category in a numeric one, and a field that a record doesn't

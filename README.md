@@ -74,6 +74,10 @@ demo/main.stet is a longer example, which reads CSV. Build it with
   as for a combination that an interaction never saw.
 - **A figure that doesn't exist is none.** An exact fit has no tests, and with no residual degrees
   of freedom there are no standard errors or intervals either.
+- **Measure a time from its start before you square it.** Coefficients, residuals and `residual_sd`
+  stay accurate when columns nearly cancel, but standard errors, tests and leverages lose the digits
+  that cancel. For an hour of Unix times and their squares, as few as two digits may be left. Over a
+  few minutes, the square is within 2e-14 of a line, and it's marked redundant.
 - Tests and intervals assume independent, normal noise with a constant variance.
 
 Time grows as rows × columns², and memory as rows × terms + columns². A combination that never
@@ -83,16 +87,42 @@ do that if a field might turn out to hold ids.
 
 ## What's proved
 
-- Each column of the expansion is listed once, in order, with a coefficient or as redundant.
-  Expanding terms into the right columns is only tested.
-- Residual degrees of freedom equal usable rows minus the columns that have a coefficient. Usable
-  rows are the records that miss no value that the model uses.
-- If a term uses a field, no prediction is given for a category that no usable record had in it. An
-  `:unseen_category` refusal names a field and a category that the record has and the model lacks.
-  That this is the refusal you get, and that known categories are predicted, is only tested.
+The proofs are about which columns, rows and refusals there are. None is about the value of a float.
 
-All the arithmetic is only tested. Which columns are redundant, and so that the earlier one
-survives, is compared with exact integer elimination. Coefficients, tests, influence and predictions
-are compared with a slow, plain version on random data, and with published results for NIST's
-Longley data and R's PlantGrowth and warpbreaks. The distributions are compared with 40-digit
-values. Indexes that aren't proved are checked at run time.
+- **Columns.** After the intercept, each term has one column for every combination of the categories
+  that usable records have in its fields. Each is listed once, with a coefficient or as redundant.
+  A record's value for a term goes in one of that term's columns, whose label spells the record's
+  own categories. The value itself, the sorted order of categories, and pairing each row with its
+  outcome are only tested.
+- **The earlier column survives.** The intercept is always kept. A column that isn't all zeros is
+  dropped only after an earlier one was kept, and is then expressed by just the kept columns before
+  it. That those really imply it, and that the kept ones are independent, is only tested.
+- **Degrees of freedom.** The residual ones equal usable rows minus the columns that have a
+  coefficient. Usable rows are the records that miss no value that the model uses. A term's are the
+  number of its own kept columns, and together they make the kept columns less one.
+- **Unseen categories.** In a field that a term uses, the model knows just the categories that
+  usable records had, and predicts for no other. A record with another is refused by the names of
+  a field and an unseen category that it has. It may get a different refusal only if it also has a
+  bad or missing value, or if a term multiplies two numbers and finds the product out of range.
+- **Other refusals by `predict`.** One for a bad or missing value names a field that has that fault,
+  and `:not_estimable` names a redundant column. A sound record with known categories is predicted,
+  unless the arithmetic finds it out of range or finds that it breaks a relation between columns.
+  Those two findings are only tested.
+
+No proof says that `fit` accepts good records, or that a call can't panic. Indexes that aren't
+proved are checked at run time. The claims are proved for the record types in this repository, and
+your program proves those that it relies on for its own.
+
+## What's only tested
+
+All the arithmetic is only tested.
+
+- Against exact arithmetic, on random data with Unix times, their powers and outcomes near 1e15:
+  which columns are redundant, whether a fit is exact, coefficients, residuals, `residual_sd`,
+  `r_squared`, standard errors, sums of squares, leverages, fitted values and `:not_estimable`.
+- Against a slow, plain version, on small random data: labels, coefficients, tests, Cook's
+  distances, the ranking by influence with its ties, and predictions.
+- On numbers of wildly different sizes: that figures are finite, and that `residual_sd` and
+  `r_squared` agree with the residuals.
+- Against published results: NIST's Longley data, and R's PlantGrowth and warpbreaks. The
+  distributions are compared with 40-digit values.
