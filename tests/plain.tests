@@ -146,6 +146,12 @@ test "Cook's distance is how far the fit moves without the record" (seed: u32) {
 }
 
 test "records are ranked as the plain version ranks them, and ties keep their order" (seed: u32) {
+  check_ranking(seed)
+}
+
+test "two records tie, though their leverages are within 2e-5 of 1" { check_ranking(2008287092) }
+
+fn check_ranking(seed: u32) {
   var rng = random.new(seed)
   study = random_study(edit rng)
   span = Span(study.columns())
@@ -159,9 +165,16 @@ test "records are ranked as the plain version ranks them, and ties keep their or
     residuals[at].abs() * leverage.sqrt() / (1.0 - leverage)
   })
 
+  // Dividing by 1 - leverage magnifies this version's own rounding.
+  roundings = List.filled_by(sways.size, at => {
+    rest = 1.0 - span.leverage(sways.size, at)
+    1e-9 + if rest < 1e-12 { 0.0 } else { 1e-14 * sways[at] / rest }
+  })
+
   var left = List.filled_by(sways.size, at => at), expected = List<Int>()
   while left.map(at => sways[at]).max() is some(largest) {
-    first = left.find_where(at => sways[at] >= largest - 1e-9) else panic("one is the largest")
+    first =
+      left.find_where(at => sways[at] >= largest - roundings[at]) else panic("one is the largest")
     expected.push(left.remove(first) + 1)
   }
 
