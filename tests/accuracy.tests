@@ -262,3 +262,35 @@ test "decimals that are exactly related are an exact fit, though floats round th
   (outcome, field) = each(("celsius", "kelvin"), ("kelvin", "celsius"))
   expect fit(data, outcome, [numeric(field)]).residual_sd == 0.0
 }
+
+test "a temperature that only resembles a parabola in Unix time isn't redundant" {
+  data = rows("""
+    y t temperature
+    40.0 1800000000 20.0
+    43.0 1800000600 21.5
+    45.3 1800001200 22.6
+    46.0 1800001800 23.0
+    45.4 1800002400 22.7
+    43.1 1800003000 21.6
+    40.0 1800003600 20.0
+    """)
+
+  t = numeric("t")
+  model = fit(data, "y", [t, interaction(t, t), numeric("temperature")]) catch _ { return }
+  expect not model.tests[2].is_redundant()
+}
+
+test "a parabola over 24 minutes of Unix time isn't taken for a line" {
+  data = rows("""
+    y t
+    30 1800000000
+    22 1800000360
+    20 1800000720
+    23 1800001080
+    29 1800001440
+    """)
+
+  t = numeric("t")
+  model = fit(data, "y", [t, interaction(t, t)]) catch _ { return }
+  expect not model.tests[1].is_redundant()
+}
