@@ -49,7 +49,7 @@ pub fn distant_study(edit rng: random.Rng) -> Study {
   study
 }
 
-fn term_of(fields: [Text]) -> Term {
+pub fn term_of(fields: [Text]) -> Term {
   field = fields[0]
   first = if field is "g" | "h" { categorical(field) } else { numeric(field) }
   if fields.size == 1 { first } else { interaction(first, term_of(fields[1..])) }

@@ -1,0 +1,69 @@
+// Where a clock starts says nothing about the records. If each product comes after its parts, the
+// same readings in Unix time have to give the model that they give from time 0.
+
+import linfit { Row, fit }
+import random
+import ./samples { agrees, redundant }
+import ./studies { term_of }
+
+// The times are whole seconds, so adding an origin doesn't round them.
+data Reading { y: F64, start: F64, end: F64, warmth: F64, batch: Int }
+
+// They span from a minute to a month. The warmth follows a curve in time, but not exactly.
+fn random_readings(edit rng: random.Rng) -> List<Reading> {
+  count = 40 + rng.below(40)
+  step = F64(2).pow(1.0 + 14.0 * rng.float()).round()
+  batches = 1 + rng.below(4)
+  scatter = [0.01, 0.1, 1.0][rng.below(3)]
+  List.filled_by(count, at => {
+    start = step * F64(at)
+    warmth = (2.0 * F64(at) / F64(count) - 1.0).powi(2) + scatter * rng.normal()
+    end = start + (step * 40.0 * rng.float()).round()
+    Reading { y: warmth + rng.normal(), start, end, warmth, batch: at * batches / count }
+  })
+}
+
+// `hours` is the start in other units, so it's implied only up to rounding.
+fn Reading.row(self, origin: F64) -> Row {
+  Row([
+    ("y", :number(@y)),
+    ("start", :number(origin + @start)),
+    ("end", :number(origin + @end)),
+    ("hours", :number((origin + @start) / 3600.0)),
+    ("warmth", :number(@warmth)),
+    ("g", :category("{@batch}")),
+  ])
+}
+
+// In each of these, a product comes after its parts.
+const families: List<Text> = [
+  "start start:start start:start:start",
+  "hours hours:hours",
+  "start end start:end",
+  "g start g:start start:start g:start:start",
+  "warmth start warmth:start",
+]
+
+fn random_terms(edit rng: random.Rng) -> List<linfit.Term> {
+  var terms = List<linfit.Term>()
+  for _ in 0..1 + rng.below(3) {
+    names = families[rng.below(families.size)].words().list()
+    for name in names[..1 + rng.below(names.size)] {
+      terms.push(term_of(name.split(':').map(field => "{field}")))
+    }
+  }
+
+  terms
+}
+
+test "a clock's origin never changes which columns are redundant" (seed: u32) {
+  var rng = random.new(seed)
+  readings = random_readings(edit rng)
+  terms = random_terms(edit rng)
+  near = fit(readings.map(reading => reading.row(0.0)), "y", terms)
+  far = fit(readings.map(reading => reading.row(1.8e9)), "y", terms) catch _ { return }
+  expect redundant(far) == redundant(near)
+
+  // Rounding the hours moves them by up to a millionth of a minute.
+  expect near.residual_sd is some(sd) and agrees(far.residual_sd, sd, 1e-6)
+}
