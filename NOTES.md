@@ -10,8 +10,9 @@
   before it don't? So the order of the terms matters, as it does for redundancy.
 - **What is a usable row?** A record with no missing value in the outcome or in a field that a term
   names. A NaN or an infinity isn't taken for a missing value, and is refused.
-- **How nearly must earlier columns imply a column?** Here it's to 2e-14, as given below. So the
-  square of Unix times that span a few minutes is redundant, though exact arithmetic would keep it.
+- **How nearly must earlier columns imply a column?** Here it's to 2e-14, as given below.
+- **Should a column that's nearly implied be fitted, or refused?** Here `fit` refuses it, as it does
+  the square of Unix times that span 25 minutes. Fitting it would take a factoring with more digits.
 
 ## Rules that must always hold
 1. Every expanded column appears once, either with a coefficient or marked redundant.
@@ -27,6 +28,9 @@
 - Every model has an intercept.
 - A column counts as implied if changing it and the columns that make it up by 2e-14 of their
   lengths would make that exact. A copy that was rounded more coarsely is a column of its own.
+- A product is only as uncertain as its fields. So where products' lengths overstate what rounding
+  could do over tenfold, the column is implied only if changing the fields by 2e-14 could account
+  for what's left of it. Otherwise the fit is refused, with the column's name.
 - A record that's predicted has to keep each such relation about as closely. Where the columns in
   it nearly cancel, it gets only what rounding and the fitted records needed, and 1e-6 more.
 - A fit is exact if the outcome is implied as a column would be, and the residuals' length is also

@@ -76,8 +76,10 @@ demo/main.stet is a longer example, which reads CSV. Build it with
   of freedom there are no standard errors or intervals either.
 - **Measure a time from its start before you square it.** Coefficients, residuals and `residual_sd`
   stay accurate when columns nearly cancel, but standard errors, tests and leverages lose the digits
-  that cancel. For an hour of Unix times and their squares, as few as two digits may be left. Over a
-  few minutes, the square is within 2e-14 of a line, and it's marked redundant.
+  that cancel. For an hour of Unix times and their squares, as few as two digits may be left. Where
+  floats can't tell a column from the earlier ones at all, `fit` fails with
+  `:nearly_implied(column)`. That happens to the square of Unix times over less than half an hour or
+  so, to their cube over a few days, and to a later column that closely follows such a curve.
 - Tests and intervals assume independent, normal noise with a constant variance.
 
 Time grows as rows × columns², and memory as rows × terms + columns². A combination that never
@@ -119,7 +121,9 @@ All the arithmetic is only tested.
 
 - Against exact arithmetic, on random data with Unix times, their powers and outcomes near 1e15:
   which columns are redundant, whether a fit is exact, coefficients, residuals, `residual_sd`,
-  `r_squared`, standard errors, sums of squares, leverages, fitted values and `:not_estimable`.
+  `r_squared`, standard errors, sums of squares, leverages, fitted values, `:not_estimable` and
+  `:nearly_implied`.
+- Against the same readings timed from 0: which columns are redundant in Unix time.
 - Against a slow, plain version, on small random data: labels, coefficients, tests, Cook's
   distances, the ranking by influence with its ties, and predictions.
 - On numbers of wildly different sizes: that figures are finite, and that `residual_sd` and

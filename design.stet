@@ -136,6 +136,15 @@ fn Expansion.labels(self) -> List<Text> {
   labels
 }
 
+// Returns the numeric fields that a column is the product of, with a square's field twice.
+pub fn Design.numeric_fields(self, column: Size) -> List<Text> {
+  if column == 0 { return [] }
+
+  term = @terms[@terms.partition_point(each => each.first_column + each.width <= column)]
+  numbers = term.factors.filter(factor => factor.variable.kind == :numeric)
+  numbers.map(factor => factor.variable.field)
+}
+
 // Returns one entry for the intercept and one for each term. The record's other columns are zero.
 pub fn Design.row(self, record: any Record) -> List<Entry> fails RecordProblem {
   claim if succeeds { result.size == @terms.size + 1 }

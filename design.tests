@@ -50,6 +50,12 @@ test "a record's values go in the columns that are labeled for them" {
   ]
 }
 
+test "a column names the numeric fields that it's the product of" {
+  design = full_design()
+  expect List.filled_by(11, column => design.numeric_fields(column).join(" "))
+    == ["", "size", "", "", "size size", "size", "size", "size", "size", "size", "size"]
+}
+
 test "a record that has no row is refused by name" {
   design = full_design()
   expect design.row(house(:number(3.0), "north", "hut")) fails :unseen_category("style", "hut")

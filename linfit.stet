@@ -43,6 +43,8 @@ pub type FitError =
   | no_usable_records
   | too_many_columns(max_columns: Size)
   | out_of_range
+  // Earlier columns don't imply this one, but come so near that floats can't fit it beside them.
+  | nearly_implied(column: Text)
 
 FitError is Shown {
   fn text(self) -> Text {
@@ -51,6 +53,9 @@ FitError is Shown {
       :no_usable_records => "no record has a value for every field that the model uses"
       :too_many_columns(limit) => "the terms expand to more than max_columns, which is {limit}"
       :out_of_range => "a result is too large or small for a float, so change the fields' units"
+      :nearly_implied(column) =>
+        "earlier columns come too near {column} to fit it, though they don't imply it, so measure "
+          + "each multiplied field from a value near its own, such as a time from its start"
     }
   }
 }
@@ -246,7 +251,14 @@ pub fn fit<R: Record>(
     matrix.entries.append(row)
   }
 
-  solution = least_squares.solve(matrix, sample.outcomes)
+  solution = least_squares.solve(
+    matrix,
+    sample.outcomes,
+    column => design.numeric_fields(column),
+  ) catch problem {
+    fail :nearly_implied(design.labels[problem.column])
+  }
+
   var columns = List<Column>()
   for index, label in design.labels {
     columns.push(Column { label, coefficient: inference.coefficient(solution, index) })

@@ -1,6 +1,6 @@
 // Solves least-squares problems, and leaves out each column that earlier ones imply.
 
-part refinement
+part refinement, relations
 
 import math
 import ./householder { Reflection, Triangle, add_multiple, back_substitute, forward_substitute }
@@ -25,6 +25,11 @@ pub data Matrix {
 
 pub fn Matrix.row(self, index: Size) -> [Entry] { @entries.chunk(index, @row_size) }
 
+fn Matrix.height(self) -> Size { @entries.size / @row_size }
+
+// Earlier columns don't imply this one, but come so near that floats can't fit it beside them.
+pub data NearlyImplied { column: Size }
+
 // Each column is divided by 2^exponent, which is exact, so that no square overflows or underflows.
 type Column = kept(position: Size, exponent: Int) | implied | empty
 
@@ -39,6 +44,8 @@ type Basis {
   reflections: List<Reflection> = [],
   triangle: Triangle = [],
   lengths: List<F64> = [],
+  // The numeric fields that each column is the product of.
+  fields: List<List<Text>> = [],
   // The triangle's inverse, by rows. Each row starts at the diagonal.
   inverse: List<List<F64>> = [],
 }
@@ -89,11 +96,12 @@ fn Projection.relation(self) -> Combination {
   Combination { ..@combination, slack: min(@combination.slack, needed) }
 }
 
-fn Basis.add(edit self, projection: Projection) {
+fn Basis.add(edit self, projection: Projection, take fields: List<Text>) {
   var diagonal = projection.rest[0]
   @reflections.push(Reflection.clearing(edit diagonal, projection.rest[1..]))
   @triangle.push(projection.along + [diagonal])
   @lengths.push(projection.length)
+  @fields.push(fields)
   for k, weight in projection.combination.weights { @inverse[k].push(-weight / diagonal) }
   @inverse.push([1.0 / diagonal])
 }
@@ -153,18 +161,24 @@ spec fn are_accounted_for(columns: [Column], dependences: [Dependence]) -> Bool 
 // Whether each of the matrix's columns was kept.
 pub spec fn Solution.survivors(self) -> [Bool] { @columns.map(column => column is :kept(_, _)) }
 
-// Finds the coefficients that bring the matrix's rows closest to the outcomes.
-pub fn solve(matrix: Matrix, outcomes: [F64]) -> Solution {
+// Finds the coefficients that bring the matrix's rows closest to the outcomes. `fields_of` names
+// the numeric fields that a column is the product of, with a square's field twice.
+pub fn solve(matrix: Matrix, outcomes: [F64], fields_of: pure fn(Size) -> List<Text>) -> Solution
+    fails NearlyImplied {
   require matrix.entries.size == outcomes.size * matrix.row_size
-  claim result.survivors().size == matrix.width
-  claim result.residual_df == outcomes.size - result.survivors().count(is_kept => is_kept)
+  claim if succeeds { result.survivors().size == matrix.width }
+  claim if succeeds {
+    result.residual_df == outcomes.size - result.survivors().count(is_kept => is_kept)
+  }
 
   // A column that isn't all zeros is left out only as implied, and if one before it was kept.
-  claim every entry in matrix.entries {
-    if entry.value.abs() > 0.0 {
-      entry.column < matrix.width
-        and result.columns[entry.column] is not :empty
-        and any earlier in 0..=entry.column { result.survivors()[earlier] }
+  claim if succeeds {
+    every entry in matrix.entries {
+      if entry.value.abs() > 0.0 {
+        entry.column < matrix.width
+          and result.columns[entry.column] is not :empty
+          and any earlier in 0..=entry.column { result.survivors()[earlier] }
+      }
     }
   }
 
@@ -197,15 +211,16 @@ pub fn solve(matrix: Matrix, outcomes: [F64]) -> Solution {
     }
 
     projection = basis.project(reduced[slot])
+    fields = fields_of(column)
     slot += 1
 
     // As many kept columns as rows imply every other column, whatever rounding has left of it.
     if basis.lengths.size == outcomes.size or projection.is_implied() {
+      dependences.push(Dependence(projection, fields, exponent, basis, matrix, columns))
       columns.push(:implied)
-      dependences.push(Dependence { column, exponent, combination: projection.relation() })
     } else {
       columns.push(:kept(basis.lengths.size, exponent))
-      basis.add(projection)
+      basis.add(projection, fields)
     }
   }
 
@@ -306,12 +321,12 @@ pub fn Solution.kept(self, column: Size) -> KeptColumn? {
 
 // Returns the fitted outcome for a row, which needn't be one of the matrix's.
 pub fn Solution.value_at(self, row: [Entry]) -> F64 {
-  @fit.value_at(@columns, row).value().ldexp(@outcome_exponent)
+  combine(@fit.weights, @columns, row).value().ldexp(@outcome_exponent)
 }
 
 // Returns value_at(row), and the outcome less that value as it was before it was rounded.
 pub fn Solution.value_and_residual(self, row: [Entry], outcome: F64) -> (F64, F64) {
-  value = @fit.value_at(@columns, row)
+  value = combine(@fit.weights, @columns, row)
   residual = 0.0 - value.plus(-outcome.ldexp(-@outcome_exponent)).value()
   (value.value().ldexp(@outcome_exponent), residual.ldexp(@outcome_exponent))
 }

@@ -9,8 +9,13 @@ fn matrix_of(columns: [List<F64>]) -> Matrix {
   matrix
 }
 
+// Each column is a field of its own.
+fn solved(columns: [List<F64>], outcomes: [F64]) -> Solution {
+  solve(matrix_of(columns), outcomes, column => ["{column}"])
+}
+
 fn kept(columns: [List<F64>]) -> List<Bool> {
-  solution = solve(matrix_of(columns), List.filled(columns[0].size, 1.0))
+  solution = solved(columns, List.filled(columns[0].size, 1.0))
   List.filled_by(columns.size, column => solution.kept(column) is not none)
 }
 
@@ -19,7 +24,7 @@ test "a line is fitted in any units" {
   y_unit = each(1.0, 1e-100, 1e100)
   xs = [0.0, 1.0, 2.0, 3.0].map(x => x * x_unit)
   ys = [1.0, 2.0, 2.0, 5.0].map(y => y * y_unit)
-  solution = solve(matrix_of([List.filled(4, 1.0), xs]), ys)
+  solution = solved([List.filled(4, 1.0), xs], ys)
   intercept = solution.kept(0)?.coefficient else panic("it's kept")
   slope = solution.kept(1)?.coefficient else panic("it's kept")
   expect (intercept / y_unit).is_near(0.7, 1e-14) and (slope * x_unit / y_unit).is_near(1.2, 1e-14)
@@ -34,7 +39,7 @@ test "the earlier of two proportional columns survives, even if it's far smaller
 
 test "a fit that's exact but for rounding has no residual" {
   xs = [0.1, 0.7, -0.3, 0.9].list()
-  solution = solve(matrix_of([List.filled(4, 1.0), xs]), xs.map(x => 0.3 * x + 0.7))
+  solution = solved([List.filled(4, 1.0), xs], xs.map(x => 0.3 * x + 0.7))
   expect solution.residual_length == 0.0
 }
 

@@ -12,6 +12,12 @@ pub inline fn Precise.plus(self, x: F64) -> Precise {
   Precise { high, low: @low + ((@high - (high - added)) + (x - added)) }
 }
 
+// The difference, rounded only after the leading digits have canceled.
+pub inline fn Precise.minus(self, other: Precise) -> F64 {
+  difference = @plus(-other.high)
+  difference.high + (difference.low - other.low)
+}
+
 pub inline fn Precise.times(self, other: Precise) -> Precise {
   high = @high * other.high
   Precise { high, low: @high.mul_add(other.high, -high) + @low * other.high + @high * other.low }

@@ -4,6 +4,7 @@ test "a product keeps the digits that a float would drop" {
   time = Precise { high: 1_800_000_001.0 }
   square = time.times(time)
   expect square.plus(-3.24e18).value() == 3_600_000_001.0
+  expect square.minus(time.times(Precise { high: 1_799_999_999.0 })) == 3_600_000_002.0
 
   // The cube is 5.832e27 + 9.72e18 + 5_400_000_001, whichever factor is the wide one.
   var cube = each(square.times(time), time.times(square))

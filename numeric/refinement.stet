@@ -17,9 +17,23 @@ type Misfit { length: F64, products: List<F64> }
 
 // Improves the weights, and returns the length of the scaled residuals, or 0 if the fit is exact.
 fn Fit.refine(edit self, basis: Basis, matrix: Matrix, columns: [Column], outcomes: [F64]) -> F64 {
-  outcome_length = length_of(outcomes)
+  slack = tolerance * (length_of(outcomes) + basis.combined_length(@weights.map(w => w.value())))
+  negligible = min(slack, negligible_share * @variation)
+  refine(edit @weights, basis, matrix, columns, negligible, row => Precise { high: outcomes[row] })
+}
+
+// Improves the weights by which the kept columns make up a target, which is given row by row.
+// Returns the length of the residuals, or 0 once it's negligible.
+fn refine(
+  edit weights: [Precise],
+  basis: Basis,
+  matrix: Matrix,
+  columns: [Column],
+  negligible: F64,
+  target: fn(Size) -> Precise,
+) -> F64 {
   rounding = basis.rounding()
-  var misfit = @misfit(matrix, columns, outcomes), last_move = F64.infinity()
+  var misfit = Misfit(weights, matrix, columns, target), last_move = F64.infinity()
   for _ in 0..max_passes {
     // The part of the residuals that the columns could still explain.
     move = forward_substitute(basis.triangle, misfit.products)
@@ -27,11 +41,10 @@ fn Fit.refine(edit self, basis: Basis, matrix: Matrix, columns: [Column], outcom
     if not (move_length < last_move) { break }
     last_move = move_length
     for position, step in back_substitute(basis.triangle, move) {
-      @weights[position] = @weights[position].plus(step)
+      weights[position] = weights[position].plus(step)
     }
 
-    slack = tolerance * (outcome_length + basis.combined_length(@weights.map(w => w.value())))
-    if misfit.length <= min(slack, negligible_share * @variation) { return 0.0 }
+    if misfit.length <= negligible { return 0.0 }
 
     // A move is off by a share of `rounding`, which is all that the next one would mend. It's at
     // right angles to the residuals that it leaves, so their length needs no pass of its own.
@@ -40,20 +53,25 @@ fn Fit.refine(edit self, basis: Basis, matrix: Matrix, columns: [Column], outcom
       return misfit.length * (1.0 - share * share).sqrt()
     }
 
-    misfit = @misfit(matrix, columns, outcomes)
+    misfit = Misfit(weights, matrix, columns, target)
   }
 
   misfit.length
 }
 
-simd fn Fit.misfit(self, matrix: Matrix, columns: [Column], outcomes: [F64]) -> Misfit {
-  var squares = Precise {}, products = List.filled(@weights.size, Precise {})
-  for index, outcome in outcomes {
+simd fn Misfit.new(
+  weights: [Precise],
+  matrix: Matrix,
+  columns: [Column],
+  target: fn(Size) -> Precise,
+) -> Misfit {
+  var squares = Precise {}, products = List.filled(weights.size, Precise {})
+  for index in 0..matrix.height() {
     row = matrix.row(index)
-    residual = -@value_at(columns, row).plus(-outcome).value()
+    residual = target(index).minus(combine(weights, columns, row))
     squares = squares.plus(residual * residual)
     for entry in row {
-      :kept(position, exponent) = columns[entry.column] else continue
+      some(:kept(position, exponent)) = columns.get(entry.column) else continue
       products[position].add(entry.scaled(exponent).times(Precise { high: residual }))
     }
   }
@@ -61,14 +79,20 @@ simd fn Fit.misfit(self, matrix: Matrix, columns: [Column], outcomes: [F64]) -> 
   Misfit { length: squares.value().sqrt(), products: products.map(product => product.value()) }
 }
 
-inline fn Fit.value_at(self, columns: [Column], row: [Entry]) -> Precise {
+// `columns` may be just the first of the matrix's, and then the row's later entries don't count.
+inline fn combine(weights: [Precise], columns: [Column], row: [Entry]) -> Precise {
   var total = Precise {}
   for entry in row {
-    :kept(position, exponent) = columns[entry.column] else continue
-    total.add(@weights[position].times(entry.scaled(exponent)))
+    some(:kept(position, exponent)) = columns.get(entry.column) else continue
+    total.add(weights[position].times(entry.scaled(exponent)))
   }
 
   total
+}
+
+inline fn scaled_entry(row: [Entry], column: Size, exponent: Int) -> Precise {
+  entry = row.first_where(each => each.column == column) else return Precise {}
+  entry.scaled(exponent)
 }
 
 inline fn Entry.scaled(self, exponent: Int) -> Precise {

@@ -4,7 +4,7 @@ import linfit { Model, Row, categorical, fit, interaction, numeric }
 import random
 import ./exact { ExactFit, Vector, column_of, indicator, length_of }
 import ./samples { agrees, rows }
-import ./studies { Study, distant_study }
+import ./studies { Study, any_distant_study, distant_study }
 
 fn kept_columns(study: Study, model: Model) -> List<Vector> {
   kept = model.columns.filter(column => not column.is_redundant())
@@ -46,6 +46,33 @@ test "a column is redundant just when the kept ones before it imply it" (seed: u
       earlier.push(values)
     }
   }
+}
+
+test "a column is refused only if earlier ones nearly imply it, and don't exactly" (seed: u32) {
+  var rng = random.new(seed)
+  study = any_distant_study(edit rng)
+  _ = study.fitted() catch :nearly_implied(label) {
+    values = column_of(study.records, label)
+    earlier = independent_before(study, label)
+    made = ExactFit(earlier, values)
+    expect 0.0 < made.squares().sqrt() <= 2.2e-14 * combined_length(earlier, made, values)
+  }
+}
+
+// The columns before this one that exact arithmetic would keep.
+fn independent_before(study: Study, label: Str) -> List<Vector> {
+  // With x at 0 nothing is refused, and the labels are the same.
+  var flat = copy study
+  for edit record in flat.records { record.values["x"] = :number(0.0) }
+
+  var earlier = List<Vector>()
+  for column in flat.fitted().columns {
+    if column.label == label { break }
+    values = column_of(study.records, column.label)
+    if ExactFit(earlier, values).squares() > 0.0 { earlier.push(values) }
+  }
+
+  earlier
 }
 
 test "later terms never displace an earlier column, and a repeated term adds none" (seed: u32) {
@@ -276,8 +303,8 @@ test "a temperature that only resembles a parabola in Unix time isn't redundant"
     """)
 
   t = numeric("t")
-  model = fit(data, "y", [t, interaction(t, t), numeric("temperature")]) catch _ { return }
-  expect not model.tests[2].is_redundant()
+  terms = [t, interaction(t, t), numeric("temperature")]
+  expect fit(data, "y", terms) fails :nearly_implied("temperature")
 }
 
 test "a parabola over 24 minutes of Unix time isn't taken for a line" {
@@ -290,7 +317,5 @@ test "a parabola over 24 minutes of Unix time isn't taken for a line" {
     29 1800001440
     """)
 
-  t = numeric("t")
-  model = fit(data, "y", [t, interaction(t, t)]) catch _ { return }
-  expect not model.tests[1].is_redundant()
+  expect parabola(data) fails :nearly_implied("t:t")
 }

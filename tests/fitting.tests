@@ -35,6 +35,13 @@ test "whichever of two equivalent terms comes first survives" {
   expect twice.columns.map(column => column.is_redundant()) == [false, false, true]
 }
 
+test "a product that was saved as a field is implied, though it was rounded" {
+  data = rows("y w h area\n1 0.1 0.7 0.07\n3 1.3 0.3 0.39\n4 2.9 1.1 3.19\n2 0.7 1.9 1.33")
+  product = interaction(numeric("w"), numeric("h"))
+  expect redundant(fit(data, "y", [product, numeric("area")])) == ["area"]
+  expect redundant(fit(data, "y", [numeric("area"), product])) == ["w:h"]
+}
+
 test "a combination that never occurs still has its column, which is redundant" {
   data = rows("y a b\n1 p u\n2 p v\n4 q u\n5 q u")
   model = fit(data, "y", [interaction(categorical("a"), categorical("b"))])

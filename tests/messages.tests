@@ -16,6 +16,10 @@ test "a record's problem is shown with its position, and names what's at fault" 
   expect message.starts_with("in the record at position 41, ") and message.contains("size")
 }
 
+test "a column that's nearly implied is named" {
+  expect "{FitError.nearly_implied("time:time")}".contains(" time:time ")
+}
+
 test "the limit on columns is named when it's passed" {
   expect "{FitError.too_many_columns(9)}" == "the terms expand to more than max_columns, which is 9"
 }

@@ -1,7 +1,7 @@
 // Where a clock starts says nothing about the records. If each product comes after its parts, the
-// same readings in Unix time have to give the model that they give from time 0.
+// same readings in Unix time have to give the model that they give from time 0, or be refused.
 
-import linfit { Row, fit }
+import linfit { Row, Term, fit }
 import random
 import ./samples { agrees, redundant }
 import ./studies { term_of }
@@ -35,22 +35,24 @@ fn Reading.row(self, origin: F64) -> Row {
   ])
 }
 
-// In each of these, a product comes after its parts.
+// In each of these, a product comes after its parts, and a rounded copy after its original.
 const families: List<Text> = [
   "start start:start start:start:start",
-  "hours hours:hours",
+  "start start:start hours hours:hours",
   "start end start:end",
   "g start g:start start:start g:start:start",
   "warmth start warmth:start",
 ]
 
-fn random_terms(edit rng: random.Rng) -> List<linfit.Term> {
-  var terms = List<linfit.Term>()
+fn terms_named(names: [Str]) -> List<Term> {
+  names.map(name => term_of(name.split(':').map(field => "{field}")))
+}
+
+fn random_terms(edit rng: random.Rng) -> List<Term> {
+  var terms = List<Term>()
   for _ in 0..1 + rng.below(3) {
     names = families[rng.below(families.size)].words().list()
-    for name in names[..1 + rng.below(names.size)] {
-      terms.push(term_of(name.split(':').map(field => "{field}")))
-    }
+    terms.append(terms_named(names[..1 + rng.below(names.size)]))
   }
 
   terms
@@ -61,9 +63,19 @@ test "a clock's origin never changes which columns are redundant" (seed: u32) {
   readings = random_readings(edit rng)
   terms = random_terms(edit rng)
   near = fit(readings.map(reading => reading.row(0.0)), "y", terms)
-  far = fit(readings.map(reading => reading.row(1.8e9)), "y", terms) catch _ { return }
-  expect redundant(far) == redundant(near)
+  far = fit(readings.map(reading => reading.row(1.8e9)), "y", terms) catch problem {
+    // Only a real column may be refused.
+    expect problem is :nearly_implied(label) and near.column(label)?.coefficient is not none
+    return
+  }
 
-  // Rounding the hours moves them by up to a millionth of a minute.
-  expect near.residual_sd is some(sd) and agrees(far.residual_sd, sd, 1e-6)
+  expect redundant(far) == redundant(near)
+  expect near.residual_sd is some(sd) and agrees(far.residual_sd, sd)
+}
+
+test "a cube is implied if rounding in a copy that stands in for its field outweighs its curve" {
+  var rng = random.new(2466466523)
+  records = random_readings(edit rng).map(reading => reading.row(1.8e9))
+  terms = terms_named(["hours", "start", "start:start", "start:start:start"])
+  expect redundant(fit(records, "y", terms)) == ["start", "start:start:start"]
 }
