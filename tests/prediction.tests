@@ -3,6 +3,10 @@ import ./samples { agrees, plant_model, rows }
 
 fn row(text: Str) -> Row { rows(text)[0] }
 
+fn repeated(records: [Row], times: Size) -> List<Row> {
+  List.filled_by(records.size * times, at => records[at % records.size])
+}
+
 test "the intervals for a line are the textbook's" {
   // The line is 0.7 + 1.2 x, the noise's variance is 0.9, and at 4 the leverage is 1.5. With 2
   // degrees of freedom, the critical t for a level p is p * sqrt(2 / (1 - p^2)).
@@ -89,4 +93,29 @@ test "a record that's incomplete or out of range is refused" {
 
   wide = fit(rows("y x\n1e154 0\n-1e154 0\n1e154 1\n-1e154 1"), "y", [numeric("x")])
   expect wide.predict(row("x\n1e154")) fails :prediction_out_of_range
+}
+
+test "a shop that was open at just one of three times isn't predicted open at another" {
+  data = rows("y t open\n1 1800000000 0\n9 1800000900 1\n2 1800001800 0")
+  t = numeric("t")
+  model = fit(repeated(data, each(1, 300)), "y", [t, interaction(t, t), numeric("open")])
+  expect agrees(model.predict(row("t open\n1800000000 0")).value, 1.0)
+  expect model.predict(row("t open\n1800000000 1")) fails :not_estimable("open")
+}
+
+test "a duration of 2 ms isn't predicted for a start and end that are 1 ms apart" {
+  data = rows("""
+    y start end duration
+    1 1800000000 1800000000.001 0.001
+    5 1800000100 1800000100.004 0.004
+    2 1800000200 1800000200.002 0.002
+    3 1800000300 1800000300.003 0.003
+    """)
+
+  terms = [numeric("start"), numeric("end"), numeric("duration")]
+  model = fit(repeated(data, each(1, 10_000)), "y", terms)
+  expect model.predict(data[0]) succeeds
+  expect model.predict(
+    row("start end duration\n1800000000 1800000000.001 0.002")
+  ) fails :not_estimable("duration")
 }
