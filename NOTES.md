@@ -31,8 +31,9 @@
 - A product is only as uncertain as its fields. So where products' lengths overstate what rounding
   could do over tenfold, the column is implied only if changing the fields by 2e-14 could account
   for what's left of it. Otherwise the fit is refused, with the column's name.
-- A record that's predicted has to keep each such relation about as closely. Where the columns in
-  it nearly cancel, it gets only what rounding and the fitted records needed, and 1e-6 more.
+- A record that's predicted has to keep each such relation about as closely as one fitted record
+  does, or to 2e-6 of the column's largest value. Where the columns in it nearly cancel, it also
+  gets what rounding needs, which grows with its distance from the fitted records.
 - A fit is exact if the outcome is implied as a column would be, and the residuals' length is also
   at most 1e-12 of the outcome's variation about its mean.
 - Categories are compared and sorted byte by byte, so "North" isn't "north", and "10" is before "9".

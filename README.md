@@ -124,6 +124,7 @@ All the arithmetic is only tested.
   `r_squared`, standard errors, sums of squares, leverages, fitted values, `:not_estimable` and
   `:nearly_implied`.
 - Against the same readings timed from 0: which columns are redundant in Unix time.
+- On up to 40,000 records with a known relation: that `predict` holds a new record to it.
 - Against a slow, plain version, on small random data: labels, coefficients, tests, Cook's
   distances, the ranking by influence with its ties, and predictions.
 - On numbers of wildly different sizes: that figures are finite, and that `residual_sd` and

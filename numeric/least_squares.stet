@@ -36,9 +36,6 @@ type Column = kept(position: Size, exponent: Int) | implied | empty
 // How a column is made from the kept ones before it, and how far rounding could leave it off.
 type Combination { weights: List<F64>, slack: F64 }
 
-// A column that isn't empty, but is implied.
-type Dependence { column: Size, exponent: Int, combination: Combination }
-
 // The QR factoring of the scaled columns that have been kept so far, which are counted by position.
 type Basis {
   reflections: List<Reflection> = [],
@@ -86,14 +83,6 @@ fn Basis.rounding(self) -> F64 {
 // It takes at least one column to imply one that isn't empty.
 fn Projection.is_implied(self) -> Bool {
   @along.size > 0 and length_of(@rest) <= @combination.slack
-}
-
-// Returns the combination that a new row is held to. Where its columns nearly cancel, the whole
-// slack could excuse a 0 in place of a 1, so it gets little more than the matrix's own rows need.
-fn Projection.relation(self) -> Combination {
-  rounding = @combination.slack / tolerance * 4.0 * F64.epsilon()
-  needed = length_of(@rest) + rounding + 1e-6 * @length
-  Combination { ..@combination, slack: min(@combination.slack, needed) }
 }
 
 fn Basis.add(edit self, projection: Projection, take fields: List<Text>) {
@@ -148,8 +137,7 @@ spec fn are_accounted_for(columns: [Column], dependences: [Dependence]) -> Bool 
   every dependence in dependences {
     dependence.column < columns.size
       and columns[dependence.column] is :implied
-      and dependence.combination.weights.size
-        == columns[..dependence.column].count(each => each is :kept(_, _))
+      and dependence.weights.size == columns[..dependence.column].count(each => each is :kept(_, _))
   }
     and every index, column in columns {
       if column is :implied {
@@ -353,29 +341,11 @@ pub fn Solution.broken_column(self, row: [Entry], leverage: F64) -> Size? {
     if @columns[entry.column] is :empty and entry.value != 0.0 { return entry.column }
   }
 
-  // One of the matrix's rows may be off by the slack. Rounding in the weights adds to that, and
-  // counts for more as a row gets further from the others.
-  allowance = 2.0 + 2.0 * leverage.sqrt()
   for dependence in @dependences {
-    actual = row.first_where(entry => entry.column == dependence.column)?.value else 0.0
-    implied = @combine(dependence.combination, row)
-    slack = allowance * dependence.combination.slack
-    if not actual.ldexp(-dependence.exponent).is_near(implied, slack) { return dependence.column }
+    if not dependence.holds_in(row, leverage, @columns) { return dependence.column }
   }
 
   none
-}
-
-// A combination has no weights for the columns that were kept after it was made.
-fn Solution.combine(self, combination: Combination, row: [Entry]) -> F64 {
-  var total = 0.0
-  for entry in row {
-    if @columns[entry.column] is :kept(position, exponent) and position < combination.weights.size {
-      total += combination.weights[position] * entry.value.ldexp(-exponent)
-    }
-  }
-
-  total
 }
 
 // Returns the row times the triangle's inverse. A row has few entries, so this adds up a few of the

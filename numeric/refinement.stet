@@ -12,8 +12,8 @@ const negligible_share = 1e-12
 // Each pass gains a digit or more, and usually over ten.
 const max_passes = 30
 
-// The length of the residuals, and their product with each kept column.
-type Misfit { length: F64, products: List<F64> }
+// The length of the residuals, the largest one's size, and their product with each kept column.
+type Misfit { length: F64, largest: F64, products: List<F64> }
 
 // Improves the weights, and returns the length of the scaled residuals, or 0 if the fit is exact.
 fn Fit.refine(edit self, basis: Basis, matrix: Matrix, columns: [Column], outcomes: [F64]) -> F64 {
@@ -65,18 +65,23 @@ simd fn Misfit.new(
   columns: [Column],
   target: fn(Size) -> Precise,
 ) -> Misfit {
-  var squares = Precise {}, products = List.filled(weights.size, Precise {})
+  var squares = Precise {}, largest = 0.0, products = List.filled(weights.size, Precise {})
   for index in 0..matrix.height() {
     row = matrix.row(index)
     residual = target(index).minus(combine(weights, columns, row))
     squares = squares.plus(residual * residual)
+    largest = max(largest, residual.abs())
     for entry in row {
       some(:kept(position, exponent)) = columns.get(entry.column) else continue
       products[position].add(entry.scaled(exponent).times(Precise { high: residual }))
     }
   }
 
-  Misfit { length: squares.value().sqrt(), products: products.map(product => product.value()) }
+  Misfit {
+    length: squares.value().sqrt(),
+    largest,
+    products: products.map(product => product.value()),
+  }
 }
 
 // `columns` may be just the first of the matrix's, and then the row's later entries don't count.

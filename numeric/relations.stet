@@ -1,4 +1,5 @@
-// Confirms that a column which the factoring can't tell from earlier ones is implied by them.
+// Confirms that a column which the factoring can't tell from earlier ones is implied by them, and
+// holds new rows to that relation.
 //
 // The factoring judges by the columns' lengths, as if each could have been rounded by itself. But
 // products are exact, and move only with their fields. A Unix time's square is so long that the
@@ -8,6 +9,21 @@ part of least_squares
 
 // Products' lengths are trusted until they overstate what rounding could do by this factor.
 const most_overstatement = 10.0
+
+// A relation that's kept to this share of its column needs no closer look.
+const close_enough = 1e-6
+
+// A column that isn't empty, but is implied.
+type Dependence {
+  column: Size,
+  exponent: Int,
+  // How it's made from the kept columns before it.
+  weights: List<Precise>,
+  // How far rounding could leave the whole column off, which grows with the number of rows.
+  slack: F64,
+  // None of the matrix's own rows is off by more than this.
+  worst_row: F64,
+}
 
 // Returns how the next column is made from those in `columns`, which the basis has to match.
 fn Dependence.new(
@@ -19,16 +35,38 @@ fn Dependence.new(
   columns: [Column],
 ) -> Dependence fails NearlyImplied {
   column = columns.size
-  if basis.lesser_slack(projection, fields) is some(slack) {
-    var weights = projection.combination.weights.map(high => Precise { high })
-    rest = refine(edit weights, basis, matrix, columns, slack, row => {
+  var weights = projection.combination.weights.map(high => Precise { high })
+  lesser = basis.lesser_slack(projection, fields)
+  slack = lesser else projection.combination.slack
+  if lesser is not none {
+    left = refine(edit weights, basis, matrix, columns, slack, row => {
       scaled_entry(matrix.row(row), column, exponent)
     })
 
-    if rest > slack { fail NearlyImplied { column } }
+    if left > slack { fail NearlyImplied { column } }
   }
 
-  Dependence { column, exponent, combination: projection.relation() }
+  // Scaled entries are near 1, so a small slack can stand for the worst row, and saves a pass.
+  var rest = length_of(projection.rest), worst_row = slack
+  if lesser is not none or slack > close_enough {
+    misfit =
+      Misfit(weights, matrix, columns, row => { scaled_entry(matrix.row(row), column, exponent) })
+
+    rest = misfit.length
+    worst_row = misfit.largest
+  }
+
+  // Where columns nearly cancel, the whole tolerance could excuse a 0 in place of a 1, so a new row
+  // gets little more than floats and the matrix's own rows need.
+  needed = rest + slack / tolerance * 4.0 * F64.epsilon() + close_enough * projection.length
+  Dependence { column, exponent, weights, slack: min(slack, needed), worst_row }
+}
+
+// A row's part of the slack goes by its leverage. It counts once for rounding in the row, and once
+// for rounding in the weights.
+fn Dependence.holds_in(self, row: [Entry], leverage: F64, columns: [Column]) -> Bool {
+  off = scaled_entry(row, @column, @exponent).minus(combine(@weights, columns[..@column], row))
+  off.abs() <= 2.0 * (@worst_row + leverage.sqrt() * @slack)
 }
 
 // Returns how far rounding in the fields could leave a column from its combination, if products
