@@ -10,7 +10,15 @@
   before it don't? So the order of the terms matters, as it does for redundancy.
 - **What is a usable row?** A record with no missing value in the outcome or in a field that a term
   names. A NaN or an infinity isn't taken for a missing value, and is refused.
-- **How nearly must earlier columns imply a column?** Here it's to 2e-14, as given below.
+- **How nearly must earlier columns imply a column?** Here it's to 2e-14, as given below, which
+  allows for data that was saved with 15 digits. It's a share of whole columns, so one record with
+  1e20 in both x and z makes z redundant. And after Unix time in hours, the square of the same time
+  in seconds is redundant over a short span. A tighter rule would keep some rounded copies.
+- **When is a fit exact?** Here it's as given below. So 6 microseconds of real jitter between two
+  clocks over a year counts as none, with no tests and intervals of no width. A tighter rule would
+  give tests that are made of rounding, for some data that was saved with 15 digits.
+- **Which fault is named if a record has an unseen category and another fault?** Here it's the
+  first in the terms' order, so a missing size can be named and an unseen region not.
 - **Should a column that's nearly implied be fitted, or refused?** Here `fit` refuses it, as it does
   the square of Unix times that span 25 minutes. Fitting it would take a factoring with more digits.
 

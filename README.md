@@ -83,9 +83,10 @@ demo/main.stet is a longer example, which reads CSV. Build it with
 - Tests and intervals assume independent, normal noise with a constant variance.
 
 Time grows as rows × columns², and memory as rows × terms + columns². A combination that never
-occurs costs only its label. A million rows with 34 occupied columns take under a second, and 20,000
-rows with 2,000 take about 20 seconds. There's no limit unless you pass `max_columns` to `fit`, so
-do that if a field might turn out to hold ids.
+occurs costs only its label. A million rows with 34 occupied columns take about a second, and 20,000
+rows with 2,000 take about 20 seconds. With products of Unix times it can take four times as long,
+since each redundant column is checked against the rows. There's no limit unless you pass
+`max_columns` to `fit`, so do that if a field might turn out to hold ids.
 
 ## What's proved
 
@@ -96,12 +97,13 @@ The proofs are about which columns, rows and refusals there are. None is about t
   A record's value for a term goes in one of that term's columns, whose label spells the record's
   own categories. The value itself, the sorted order of categories, and pairing each row with its
   outcome are only tested.
-- **The earlier column survives.** The intercept is always kept. A column that isn't all zeros is
-  dropped only after an earlier one was kept, and is then expressed by just the kept columns before
-  it. That those really imply it, and that the kept ones are independent, is only tested.
+- **The earlier column survives.** The intercept is always kept. A dropped column is all zeros, or
+  has a weight for each kept column before it and for no later one. Whether the right columns are
+  dropped is only tested: the proofs alone would allow dropping all but the intercept.
 - **Degrees of freedom.** The residual ones equal usable rows minus the columns that have a
-  coefficient. Usable rows are the records that miss no value that the model uses. A term's are the
-  number of its own kept columns, and together they make the kept columns less one.
+  coefficient. `usable_rows` counts the records that miss no value that the model uses, though the
+  positions in `skipped` are only tested. A term's degrees of freedom are the number of its own kept
+  columns, and together they make the kept columns less one.
 - **Unseen categories.** In a field that a term uses, the model knows just the categories that
   usable records had, and predicts for no other. A record with another is refused by the names of
   a field and an unseen category that it has. It may get a different refusal only if it also has a
