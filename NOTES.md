@@ -1,26 +1,7 @@
 # Notes
 
 ## Open questions about the spec
-- **Does a category get an indicator for every value, or for all but a baseline?** Here it gets one
-  for every value, in sorted order. The last is then implied by the intercept and the others, so it
-  is marked redundant and serves as the baseline. That follows "the earlier column always
-  survives". R's `lm` takes the first value as its baseline, so its coefficients differ, though its
-  fitted values and tests of terms don't.
-- **Which test does a term get?** A sequential F test: does the term explain anything that the terms
-  before it don't? So the order of the terms matters, as it does for redundancy.
-- **What is a usable row?** A record with no missing value in the outcome or in a field that a term
-  names. A NaN or an infinity isn't taken for a missing value, and is refused.
-- **How nearly must earlier columns imply a column?** Here it's to 2e-14, as given below, which
-  allows for data that was saved with 15 digits. It's a share of whole columns, so one record with
-  1e20 in both x and z makes z redundant. And after Unix time in hours, the square of the same time
-  in seconds is redundant over a short span. A tighter rule would keep some rounded copies.
-- **When is a fit exact?** Here it's as given below. So 6 microseconds of real jitter between two
-  clocks over a year counts as none, with no tests and intervals of no width. A tighter rule would
-  give tests that are made of rounding, for some data that was saved with 15 digits.
-- **Which fault is named if a record has an unseen category and another fault?** Here it's the
-  first in the terms' order, so a missing size can be named and an unseen region not.
-- **Should a column that's nearly implied be fitted, or refused?** Here `fit` refuses it, as it does
-  the square of Unix times that span 25 minutes. Fitting it would take a factoring with more digits.
+None. The owner settled the earlier ones as the package behaves, and their rules are below.
 
 ## Rules that must always hold
 1. Every expanded column appears once, either with a coefficient or marked redundant.
@@ -31,11 +12,20 @@
 6. A figure that the records can't determine is refused or absent. It's never a NaN or a guess.
 7. `residual_sd` and `r_squared` agree with the residuals that the model reports, and a fit is
    called exact only if they're negligible, as given below.
+8. Reordering the terms or the records changes no adjusted test, mean or difference beyond rounding.
+   Nor does renaming categories, except for order and sign.
+9. A mean or difference has figures just when the records determine it, however few records decide
+   that. It's determined if every least-squares solution gives it the same value.
 
 ## Other rules that a user would notice
 - Every model has an intercept.
+- A usable record has no missing value in the outcome or in a field that a term names. A NaN or an
+  infinity isn't taken for a missing value, and is refused.
+- If a predicted record has several faults, the first in the terms' order is named.
 - A column counts as implied if changing it and the columns that make it up by 2e-14 of their
   lengths would make that exact. A copy that was rounded more coarsely is a column of its own.
+  That's a share of whole columns, so one record with 1e20 in both x and z makes z redundant. And
+  after Unix time in hours, the square of the same time in seconds is redundant over a short span.
 - A product is only as uncertain as its fields. So where products' lengths overstate what rounding
   could do over tenfold, the column is implied only if changing the fields by 2e-14 could account
   for what's left of it. Otherwise the fit is refused, with the column's name.
@@ -59,3 +49,17 @@
   where columns cancel enough for rounding to approach 1%, it may still split a tie.
 - A product in an interaction or a coefficient that's too large or small for a float is refused, as
   is any other figure that's too large. A tiny sum of squares or p-value rounds to 0.
+- A term's adjusted test is of what it adds to the intercept and all terms that don't contain it.
+  A term contains another if it has all the other's fields, each at least as often. Redundant
+  columns count like any others. The rows and the residual variance are the whole model's.
+- A category's adjusted mean is the average fitted outcome over all usable records, with the field
+  set to that category and any fixed fields to their values. Other fields' values are constants.
+- A difference is the later category less the earlier, in order of the earlier and then the later.
+  With a reference, it's each other category less that one. Holm's adjustment is among the
+  differences in the answer that have a p, and doesn't widen intervals.
+- A comparison is refused by name for a field that no term uses as a category, an unseen reference
+  or fixed category, fixing the compared field or an unused one, and a fixed value that's missing,
+  not finite or of the wrong kind.
+- In both answers, an exact fit has no F, t or p, and with no residual degrees of freedom there are
+  no standard errors or intervals. A difference whose standard error is 0 has no t or p. An answer
+  that floats can't hold or settle is refused.
