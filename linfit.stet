@@ -13,7 +13,7 @@ import ./numeric/distributions { t_critical }
 import ./numeric/least_squares { Entry, Matrix, Solution }
 import ./records { Variable, has_category }
 import ./report
-import ./sample { is_usable, survey }
+import ./sample { Sample, is_usable, survey }
 import ./terms
 
 pub trait Record = records.Record
@@ -80,6 +80,8 @@ pub type Model {
   pub readonly r_squared: F64?,
   // One for each usable record, in order.
   pub readonly influences: List<Influence>,
+  terms: List<Term>,
+  sample: Sample,
   design: Design,
   solution: Solution,
 }
@@ -277,6 +279,8 @@ pub fn fit<R: Record>(
     residual_sd: inference.residual_sd(solution),
     r_squared: inference.r_squared(solution, sample.outcomes),
     influences,
+    terms,
+    sample,
     design,
     solution,
   }

@@ -2,6 +2,7 @@
 
 import ./design { was_seen }
 import ./linfit { FitError }
+import ./observations { Observations }
 import ./records { Record, RecordProblem, Value, Variable, has_category, read_value }
 import ./terms { Term }
 
@@ -33,6 +34,7 @@ pub data Sample {
   skipped: List<Size> = [],
   outcomes: List<F64> = [],
   categories: Map<Text, Set<Text>> = Map(),
+  observations: Observations,
 }
 
 pub fn survey<R: Record>(records: [R], outcome: Str, terms: [Term]) -> Sample fails FitError {
@@ -59,7 +61,7 @@ pub fn survey<R: Record>(records: [R], outcome: Str, terms: [Term]) -> Sample fa
   }
 
   variables = variables_of(outcome, terms)
-  var sample = Sample {}
+  var sample = Sample { observations: Observations(variables) }
   for position, record in records {
     invariant sample.usable.size
       == records[..position].count(each => is_usable(each, outcome, terms))
@@ -69,6 +71,7 @@ pub fn survey<R: Record>(records: [R], outcome: Str, terms: [Term]) -> Sample fa
     if values[0] is :number(y) and not values.has(:missing) {
       sample.usable.push(position)
       sample.outcomes.push(y)
+      sample.observations.add(values)
       note_categories(edit sample.categories, variables, values)
     } else {
       sample.skipped.push(position)

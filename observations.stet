@@ -1,0 +1,55 @@
+// What the usable records held, which a model keeps so that it can answer later questions.
+
+import ./design { Design }
+import ./numeric/least_squares { Matrix }
+import ./records { Record, RecordProblem, Row, Value, Variable }
+
+// One field's value in each record. A category is kept as its position among those that were seen.
+type Field { numbers: List<F64> = [], seen: Set<Text> = Set(), positions: List<Size> = [] }
+
+pub type Observations { size: Size, fields: Map<Text, Field> }
+
+pub fn Observations.new(variables: [Variable]) -> Observations {
+  Observations { size: 0, fields: Map.of(variables, variable => (variable.field, Field {})) }
+}
+
+// Adds a usable record's value for each variable, in order.
+pub fn Observations.add(edit self, values: [Value]) {
+  @size += 1
+  for index, value in values {
+    edit field = @fields.value_at(index)
+    match value {
+      :number(x) => field.numbers.push(x)
+      :category(category) => {
+        field.positions.push(field.seen.position(category) else field.seen.size)
+        if field.positions.last() == field.seen.size { field.seen.add(category) }
+      }
+      :missing => panic("a usable record misses no value")
+    }
+  }
+}
+
+// Returns a row for each record, with the settings in place of its own values for those fields.
+pub fn Observations.matrix(self, design: Design, settings: Row = Row([])) -> Matrix
+    fails RecordProblem {
+  row_size = design.terms.size + 1
+  var matrix = Matrix { width: design.labels.size, row_size, has_intercept: true }
+  matrix.entries.reserve(@size * row_size)
+  for index in 0..@size {
+    matrix.entries.append(design.row(Observation { all: self, index, settings }))
+  }
+
+  matrix
+}
+
+type Observation { all: read Observations, index: Size, settings: read Row }
+
+Observation is Record {
+  fn field(self, name: Str) -> Value? {
+    if @settings.values.get(name) is some(value) { return value }
+
+    field = try @all.fields.get(name)
+    if field.seen.is_empty() { return :number(field.numbers[@index]) }
+    :category(field.seen.key_at(field.positions[@index]))
+  }
+}
