@@ -16,17 +16,18 @@ pub data Coefficient {
   t_test: Significance?,
 }
 
-// What a term explains, beyond the intercept and the terms before it.
+// What a term explains, beyond the intercept and some other terms. In a model's `tests` they're the
+// terms before it, and in its adjusted tests they're those that don't contain it.
 pub data TermTest {
   term: Text,
-  // The number of the term's columns that were kept.
+  // The number of the term's columns that were kept, when it's fitted after those.
   df: Size,
   sum_of_squares: F64,
   // This is none if the term is redundant or the fit is exact.
   f_test: Significance?,
 }
 
-// Whether every one of the term's columns is implied by earlier ones.
+// Whether every one of the term's columns is implied by those other terms.
 pub fn TermTest.is_redundant(self) -> Bool { @df == 0 }
 
 internal fn residual_sd(solution: Solution) -> F64? fails FitError {
@@ -89,16 +90,19 @@ fn test_term(solution: Solution, term: Expansion) -> TermTest fails FitError {
   }
 
   effects = kept_effects(solution, term.first_column, term.first_column + term.width)
-  df = effects.size
-  explained = length_of(effects)
+  term_test(term.name, effects.size, length_of(effects), solution)
+}
 
+// `explained` is the root of the term's sum of squares, and is tested against the solution's noise.
+internal fn term_test(term: Str, df: Size, explained: F64, solution: Solution) -> TermTest
+    fails FitError {
   var f_test: Significance? = none
   if df > 0 and residual_sd(solution) is some(sd) and sd > 0.0 {
     f = (explained / sd).powi(2) / F64(df)
     f_test = Significance { statistic: f, p_value: f_tail(f, df, solution.residual_df) }
   }
 
-  TermTest { term: term.name, df, sum_of_squares: finite(explained * explained), f_test }
+  TermTest { term, df, sum_of_squares: finite(explained * explained), f_test }
 }
 
 internal fn r_squared(solution: Solution, outcomes: [F64]) -> F64? {

@@ -6,6 +6,7 @@
 
 pub module
 
+import ./adjusted
 import ./design { Design }
 import ./inference { count_own_columns }
 import ./influence
@@ -25,6 +26,7 @@ pub type Coefficient = inference.Coefficient
 pub type TermTest = inference.TermTest
 pub type Significance = inference.Significance
 pub type Influence = influence.Influence
+pub type AdjustedTests = adjusted.AdjustedTests
 
 // For a Record's optional field.
 pub fn number_or_missing(number: F64?) -> Value { number.map(x => Value.number(x)) else :missing }
@@ -110,6 +112,14 @@ pub fn Model.summary(self) -> Text { report.summary(self) }
 // Records that only rounding could tell apart keep their order.
 pub fn Model.most_influential(self, count: Size) -> List<Influence> {
   influence.ranking(@influences, count, @solution.rounding)
+}
+
+// Tests each term for what it adds to the intercept and all the terms that don't contain it, so
+// their order doesn't matter. It takes about as long as one fit for each term, and fails with
+// :out_of_range or :nearly_implied as a fit does.
+pub fn Model.adjusted_tests(self) -> AdjustedTests fails FitError {
+  tests = @terms.map(term => adjusted.test_term(term, @terms, @sample, @design, @solution))
+  AdjustedTests { tests }
 }
 
 // Whether every term that uses the field has columns for this category.

@@ -7,9 +7,6 @@ internal fn summary(model: Model) -> Text {
   var columns: List<List<Text>> = [["column", "estimate", "std error", "t", "p"]]
   for column in model.columns { columns.push(column_cells(column)) }
 
-  var tests: List<List<Text>> = [["term", "df", "sum of squares", "F", "p"]]
-  for term in model.tests { tests.push(term_cells(term)) }
-
   totals: List<List<Text>> = [
     ["usable rows", "{model.usable_rows}"],
     ["skipped rows", "{model.skipped.size}"],
@@ -18,7 +15,13 @@ internal fn summary(model: Model) -> Text {
     ["R squared", figure(model.r_squared)],
   ]
 
-  [aligned(columns), aligned(tests), aligned(totals)].join("\n")
+  [aligned(columns), term_table(model.tests), aligned(totals)].join("\n")
+}
+
+internal fn term_table(tests: [TermTest]) -> Text {
+  var rows: List<List<Text>> = [["term", "df", "sum of squares", "F", "p"]]
+  for term in tests { rows.push(term_cells(term)) }
+  aligned(rows)
 }
 
 fn aligned(rows: [List<Text>]) -> Text {

@@ -9,5 +9,12 @@ internal fn Term.of_variable(take variable: Variable) -> Term { Term { factors: 
 
 internal fn Term.times(self, other: Term) -> Term { Term { factors: @factors + other.factors } }
 
+// Whether this term has all of the other's fields, each at least as often.
+internal fn Term.contains(self, other: Term) -> Bool {
+  other.factors.all(factor => @uses_of(factor.field) >= other.uses_of(factor.field))
+}
+
+fn Term.uses_of(self, field: Str) -> Int { @factors.count(factor => factor.field == field) }
+
 // The term's fields, as in "size:region".
 pub fn Term.name(self) -> Text { @factors.map(factor => factor.field).join(":") }

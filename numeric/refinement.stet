@@ -22,7 +22,21 @@ fn Fit.refine(edit self, basis: Basis, matrix: Matrix, columns: [Column], outcom
   refine(edit @weights, basis, matrix, columns, negligible, row => Precise { high: outcomes[row] })
 }
 
+// Returns how many columns were kept from `start` on, and the root of the sum of squares that they
+// explain beyond the earlier ones. Their effects give that too, but lose the digits that cancel.
+pub fn Solution.added_from(self, start: Size, matrix: Matrix) -> (Size, F64) {
+  earlier = @columns[..start].count(column => column is :kept(_, _))
+  var weights = List.filled(earlier, Precise {})
+  later_weights = weights + @fit.weights[earlier..]
+  length = refine(edit weights, @basis, matrix, @columns[..start], 0.0, row => {
+    combine(later_weights, @columns, matrix.row(row))
+  })
+
+  (@rank() - earlier, length.ldexp(@outcome_exponent))
+}
+
 // Improves the weights by which the kept columns make up a target, which is given row by row.
+// `columns` may be just the first of the basis's, with a weight for each of those that's kept.
 // Returns the length of the residuals, or 0 once it's negligible.
 fn refine(
   edit weights: [Precise],
@@ -33,14 +47,15 @@ fn refine(
   target: fn(Size) -> Precise,
 ) -> F64 {
   rounding = basis.rounding()
+  triangle = basis.triangle[..weights.size]
   var misfit = Misfit(weights, matrix, columns, target), last_move = F64.infinity()
   for _ in 0..max_passes {
     // The part of the residuals that the columns could still explain.
-    move = forward_substitute(basis.triangle, misfit.products)
+    move = forward_substitute(triangle, misfit.products)
     move_length = length_of(move)
     if not (move_length < last_move) { break }
     last_move = move_length
-    for position, step in back_substitute(basis.triangle, move) {
+    for position, step in back_substitute(triangle, move) {
       weights[position] = weights[position].plus(step)
     }
 

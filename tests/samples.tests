@@ -1,6 +1,6 @@
 // Data sets and helpers that several test files share.
 
-import linfit { Model, Record, Row, Value }
+import linfit { Model, Record, Row, Term, Value, categorical, interaction, numeric }
 
 // Makes a record from each line after the first, which names the fields. A ? is a missing value.
 pub fn rows(text: Str) -> List<Row> {
@@ -103,3 +103,67 @@ pub fn looms() -> List<Row> {
 
   rows(text)
 }
+
+// Fits the field y, on terms that are written as in "size region size:region". A field is
+// categorical if the first record has a category in it.
+pub fn fit_named(records: [Row], terms: Str) -> Model {
+  linfit.fit(records, "y", terms.words().map(name => term_named(records[0], name)))
+}
+
+fn term_named(record: Row, name: Str) -> Term {
+  (field, rest) = name.cut(':')
+  first = if record.values[field] is :category(_) { categorical(field) } else { numeric(field) }
+  if rest is some(others) { interaction(first, term_named(record, others)) } else { first }
+}
+
+// Whether a figure is there, and rounds to the one that's written.
+pub fn rounds_to(actual: F64?, written: Str) -> Bool {
+  actual is some(x) and x.to_fixed(written.cut('.').1?.size else 0) == written
+}
+
+// Most seniors are men, so sex seems to matter until grade is allowed for.
+pub const pay = """
+  y sex grade
+  30 F junior
+  32 F junior
+  34 F junior
+  33 M junior
+  49 F senior
+  48 M senior
+  50 M senior
+  52 M senior
+  90 M ?
+  """
+
+pub const prices = """
+  y size region
+  168 55 north
+  199 78 north
+  259 124 north
+  263 58 south
+  322 75 south
+  401 97 south
+  540 135 south
+  """
+
+// Seed c grew only in block y, and nothing else did.
+pub const yields = """
+  y block seed
+  10 x a
+  12 x a
+  15 x b
+  17 x b
+  20 y c
+  22 y c
+  """
+
+// No record has b and v.
+pub const empty_cell = """
+  y g h
+  1 a u
+  3 a u
+  5 a v
+  7 a v
+  6 b u
+  8 b u
+  """
