@@ -35,6 +35,29 @@ internal fn test_term(
     fail :nearly_implied(design.labels[problem.column])
   }
 
+  // With every term in it, this is the whole model in another order. If that changes how many
+  // columns are kept, a column is so near the tolerance that the order would decide its test.
+  has_every_term = terms.all(other => term.contains(other) or not other.contains(term))
+  if solution.rank() > fitted.rank() {
+    fail :nearly_implied(disputed(kept_labels(design, solution), kept_labels(whole, fitted)))
+  } else if solution.rank() < fitted.rank() and has_every_term {
+    fail :nearly_implied(disputed(kept_labels(whole, fitted), kept_labels(design, solution)))
+  }
+
   (df, explained) = solution.added_from(design.terms[others.size].first_column, matrix)
   term_test(term.name(), df, explained, fitted)
+}
+
+fn kept_labels(design: Design, solution: Solution) -> List<Text> {
+  kept = List
+    .filled_by(design.labels.size, column => column)
+    .filter(column => { solution.kept(column) is not none })
+
+  kept.map(column => design.labels[column])
+}
+
+// Returns the last label that's in the longer list more often than in the shorter.
+fn disputed(more: [Text], fewer: [Text]) -> Text {
+  more.last_where(label => more.count(each => each == label) > fewer.count(each => each == label))
+    else panic("the longer list has more of some label")
 }

@@ -1,5 +1,8 @@
-import linfit { TermTest }
+import linfit { Row, TermTest }
+import random
+import ./exact { ExactFit, column_of }
 import ./samples { agrees, empty_cell, fit_named, pay, prices, rounds_to, rows, yields }
+import ./studies { Study, distant_study, random_study }
 
 fn adjusted(data: Str, terms: Str, term: Str) -> TermTest {
   tests = fit_named(rows(data), terms).adjusted_tests().tests
@@ -78,4 +81,80 @@ test "adjusted tests print as a table" {
     seed    1           25.00  12.50  0.03849
 
     """
+}
+
+// Takes the other's fields out of the term one at a time.
+fn contains(term: [Text], other: [Text]) -> Bool {
+  var left = copy term
+  for field in other { _ = left.remove(left.find(field) else return false) }
+  true
+}
+
+fn check_against_exact(study: Study, tests: [TermTest]) {
+  ys = column_of(study.records, "y")
+  variation = ExactFit(study.exact_columns([]), ys).squares()
+  model = study.fitted()
+  expect tests.size == study.terms.size
+  for index, term in study.terms {
+    others = study.terms.filter(other => not contains(other, term))
+    before = study.exact_columns(others)
+    after = study.exact_columns(others + [term])
+    residuals = ExactFit(after, ys).residuals
+    var explained = 0.0
+    for at, residual in ExactFit(before, ys).residuals {
+      explained += (residual - residuals[at]).powi(2)
+    }
+
+    found = tests[index]
+    expect found.df == after.size - before.size
+    expect found.sum_of_squares.sqrt().is_near(explained.sqrt(), 1e-11 * variation.sqrt())
+    if found.df > 0 and model.residual_sd is some(sd) and sd > 0.0 {
+      expect agrees(found.f_test?.statistic, found.sum_of_squares / F64(found.df) / sd.powi(2))
+    } else {
+      expect found.f_test is none
+    }
+  }
+}
+
+test "adjusted tests are the exact ones" (seed: u32) {
+  var rng = random.new(seed)
+  study = random_study(edit rng)
+  check_against_exact(study, study.fitted().adjusted_tests().tests)
+}
+
+test "where columns nearly cancel, adjusted tests are the exact ones or are refused" (seed: u32) {
+  var rng = random.new(seed)
+  study = distant_study(edit rng)
+  model = study.fitted()
+  if not study.has_rank_of(model) { return }
+
+  answer = model.adjusted_tests() catch :nearly_implied(_) {
+    // Only products of Unix times come that near.
+    expect study.numbers("x")[0] > 1e9 and study.terms.any(term => term.has("x") and term.size > 1)
+    return
+  }
+
+  check_against_exact(study, answer.tests)
+}
+
+// Readings in Unix time, whose outcome follows a curve.
+fn readings(step: F64) -> List<Row> {
+  List.filled_by(60, at => {
+    seconds = 1.8e9 + step * F64(at)
+    y = F64((at - 30) * (at - 30) + at % 3)
+    Row([("y", :number(y)), ("t", :number(seconds)), ("hours", :number(seconds / 3600.0))])
+  })
+}
+
+test "a square of Unix times is tested over two hours, and refused over ten minutes" {
+  tests = fit_named(readings(120.0), "hours t t:t").adjusted_tests().tests
+  expect tests.map(found => Int(found.df)) == [0, 0, 1]
+  expect fit_named(readings(10.0), "hours t t:t").adjusted_tests() fails :nearly_implied("t:t")
+}
+
+test "a column that's kept in one order and dropped in another is refused" {
+  var rng = random.new(24507)
+  study = distant_study(edit rng)
+  expect not study.has_rank_of(study.fitted())
+  expect study.fitted().adjusted_tests() fails :nearly_implied("z:h[h1]:z")
 }

@@ -71,3 +71,13 @@ pub fn ExactFit.new(columns: [Vector], target: Vector) -> ExactFit {
 
   ExactFit { weights: numerators.map(numerator => quotient(numerator, divisor)), residuals }
 }
+
+// Returns the columns that earlier ones don't imply.
+pub fn independent(columns: [Vector]) -> List<Vector> {
+  var kept = List<Vector>()
+  for column in columns {
+    if ExactFit(kept, column).squares() > 0.0 { kept.push(column) }
+  }
+
+  kept
+}

@@ -2,6 +2,7 @@
 
 import linfit { Model, Row, Term, categorical, fit, interaction, numeric }
 import random
+import ./exact { Vector, column_of, independent }
 
 // The fields x and z are numeric, and g and h are categorical. A term is a list of fields.
 pub data Study { records: List<Row>, terms: List<List<Text>> }
@@ -79,4 +80,38 @@ pub fn Study.numbers(self, field: Str) -> List<F64> {
     :number(x) = record.values[field] else panic("the field is numeric")
     x
   })
+}
+
+// The categories that the records have in this field, in sorted order.
+pub fn Study.categories(self, field: Str) -> List<Text> {
+  var seen = Set<Text>()
+  for record in @records {
+    if record.values[field] is :category(category) { seen.add(category) }
+  }
+
+  seen.keys().sorted()
+}
+
+// The labels of the intercept and of these terms' columns.
+pub fn Study.labels(self, terms: [List<Text>]) -> List<Text> {
+  ["(intercept)"].map(label => "{label}") + terms.flat_map(fields => @term_labels(fields))
+}
+
+fn Study.term_labels(self, fields: [Text]) -> List<Text> {
+  field = fields[0]
+  var own = @categories(field).map(category => "{field}[{category}]")
+  if own.is_empty() { own.push(field) }
+  if fields.size == 1 { return own }
+  own.flat_map(first => @term_labels(fields[1..]).map(rest => "{first}:{rest}"))
+}
+
+// Whether exact arithmetic would keep as many columns as the model did. Else the model has left out
+// a column that's implied only within the tolerance.
+pub fn Study.has_rank_of(self, model: Model) -> Bool {
+  @exact_columns(@terms).size == model.usable_rows - model.residual_df
+}
+
+// The independent columns among the intercept's and these terms'.
+pub fn Study.exact_columns(self, terms: [List<Text>]) -> List<Vector> {
+  independent(@labels(terms).map(label => column_of(@records, label)))
 }
