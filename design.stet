@@ -2,7 +2,9 @@
 
 import ./numeric/least_squares { Entry }
 import ./numeric/precise { Precise }
-import ./records { Record, RecordProblem, Variable, has_category, is_flaw, read_value, supplies }
+import ./records {
+  Kind, Record, RecordProblem, Variable, has_category, is_flaw, read_value, supplies,
+}
 import ./terms { Term }
 
 pub const intercept_label = "(intercept)"
@@ -143,6 +145,39 @@ pub fn Design.numeric_fields(self, column: Size) -> List<Text> {
   term = @terms[@terms.partition_point(each => each.first_column + each.width <= column)]
   numbers = term.factors.filter(factor => factor.variable.kind == :numeric)
   numbers.map(factor => factor.variable.field)
+}
+
+// Returns how the terms use a field, or none if they don't.
+pub fn Design.kind_of(self, field: Str) -> Kind? { (try @factor(field)).variable.kind }
+
+// Returns a field's categories, in sorted order.
+pub fn Design.categories(self, field: Str) -> List<Text> {
+  (@factor(field) else return []).places.keys()
+}
+
+fn Design.factor(self, field: Str) -> read Factor? {
+  for term in @terms {
+    if term.factors.first_where(each => each.variable.field == field) is some(factor) {
+      return factor
+    }
+  }
+
+  none
+}
+
+// Returns, for each column, how far a record's entry moves if this field gets its next category.
+pub fn Design.steps(self, field: Str) -> List<Size> {
+  var steps: List<Size> = [0]
+  for term in @terms {
+    var step = 0
+    for factor in term.factors {
+      step = step * factor.width() + Int(factor.variable.field == field)
+    }
+
+    steps.grow_by(term.width, step)
+  }
+
+  steps
 }
 
 // Returns one entry for the intercept and one for each term. The record's other columns are zero.

@@ -56,6 +56,14 @@ test "a column names the numeric fields that it's the product of" {
     == ["", "size", "", "", "size size", "size", "size", "size", "size", "size", "size"]
 }
 
+test "a field's next category moves each entry by that column's step" {
+  design = full_design()
+  row = design.row(house(:number(3.0), "north", "house"))
+  (field, region, style) = each(("region", "south", "house"), ("style", "north", "villa"))
+  expect row.map(entry => entry.column + design.steps(field)[entry.column])
+    == design.row(house(:number(3.0), region, style)).map(entry => Int(entry.column))
+}
+
 test "a record that has no row is refused by name" {
   design = full_design()
   expect design.row(house(:number(3.0), "north", "hut")) fails :unseen_category("style", "hut")

@@ -7,6 +7,7 @@
 pub module
 
 import ./adjusted
+import ./comparison
 import ./design { Design }
 import ./inference { count_own_columns }
 import ./influence
@@ -27,6 +28,10 @@ pub type TermTest = inference.TermTest
 pub type Significance = inference.Significance
 pub type Influence = influence.Influence
 pub type AdjustedTests = adjusted.AdjustedTests
+pub type Comparison = comparison.Comparison
+pub type ComparisonError = comparison.ComparisonError
+pub type AdjustedMean = comparison.AdjustedMean
+pub type Estimate = comparison.Estimate
 
 // For a Record's optional field.
 pub fn number_or_missing(number: F64?) -> Value { number.map(x => Value.number(x)) else :missing }
@@ -120,6 +125,11 @@ pub fn Model.most_influential(self, count: Size) -> List<Influence> {
 pub fn Model.adjusted_tests(self) -> AdjustedTests fails FitError {
   tests = @terms.map(term => adjusted.test_term(term, @terms, @sample, @design, @solution))
   AdjustedTests { tests }
+}
+
+// Compares the categories of a field, other things being equal.
+pub fn Model.compare(self, field: Str, level: Level = 0.95) -> Comparison fails ComparisonError {
+  comparison.compare(field, level, @design, @sample.observations, @solution)
 }
 
 // Whether every term that uses the field has columns for this category.

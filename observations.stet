@@ -29,6 +29,14 @@ pub fn Observations.add(edit self, values: [Value]) {
   }
 }
 
+// Returns the number of records with each of a field's categories.
+pub fn Observations.counts(self, name: Str) -> Map<Text, Int> {
+  field = @fields[name]
+  var counts = Map<Text, Int>()
+  for position in field.positions { counts.increment(field.seen.key_at(position)) }
+  counts
+}
+
 // Returns a row for each record, with the settings in place of its own values for those fields.
 pub fn Observations.matrix(self, design: Design, settings: Row = Row([])) -> Matrix
     fails RecordProblem {

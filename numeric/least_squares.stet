@@ -1,6 +1,6 @@
 // Solves least-squares problems, and leaves out each column that earlier ones imply.
 
-part refinement, relations
+part averages, refinement, relations
 
 import math
 import ./householder { Reflection, Triangle, add_multiple, back_substitute, forward_substitute }

@@ -27,3 +27,12 @@ pub inline fn Precise.add(edit self, other: Precise) {
   self = @plus(other.high)
   @low += other.low
 }
+
+// The same number, with all that a float can hold in `high`. Over a long sum, `low` would otherwise
+// grow until its own rounding mattered.
+pub inline fn Precise.normalized(self) -> Precise { Precise { high: @high }.plus(@low) }
+
+pub fn Precise.over(self, divisor: F64) -> Precise {
+  high = @high / divisor
+  Precise { high, low: (high.mul_add(-divisor, @high) + @low) / divisor }
+}
