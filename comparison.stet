@@ -1,22 +1,26 @@
 // Compares the categories of one field, with the other fields as they were.
 
 import ./design { Design }
-import ./inference { residual_sd }
+import ./inference { Significance, residual_sd }
 import ./linfit { Interval, Level }
-import ./numeric/distributions { t_critical }
+import ./numeric/distributions { t_critical, t_tails }
+import ./numeric/holm
 import ./numeric/least_squares { Average, Contrast, Measure, OutOfRange, Solution }
 import ./observations { Observations }
-import ./records { Row }
+import ./records { RecordProblem, Row }
 
 pub type ComparisonError =
   // No term uses the compared field as a category.
   | not_categorical(field: Text)
+  // The reference is a category that was never seen.
+  | bad_value(problem: RecordProblem)
   | out_of_range
 
 pub ComparisonError is Shown {
   fn text(self) -> Text {
     match self {
       :not_categorical(field) => "{field} can't be compared, since no term uses it as a category"
+      :bad_value(problem) => "{problem}"
       :out_of_range => "a result is too large or small for a float, so change the fields' units"
     }
   }
@@ -36,27 +40,51 @@ pub data AdjustedMean {
 
 pub fn AdjustedMean.is_determined(self) -> Bool { @estimate is not none }
 
+// One category's adjusted mean, less another's.
+pub data Difference {
+  category: Text,
+  less: Text,
+  // This is none if the records don't determine it. They may, though they determine neither mean.
+  estimate: Estimate?,
+  // A two-sided test that the difference is 0. It's none unless the standard error is above 0.
+  t_test: Significance?,
+  // The test's p-value, adjusted by Holm's method among this comparison's differences that have
+  // one.
+  holm_p_value: F64? = none,
+}
+
+pub fn Difference.is_determined(self) -> Bool { @estimate is not none }
+
 pub data Comparison {
   field: Text,
   // One for each category, in sorted order.
   means: List<AdjustedMean>,
+  // Each later category less each earlier one, in order of the earlier and then the later. With a
+  // reference, it's each other category less that one, in sorted order.
+  differences: List<Difference>,
 }
 
 internal fn compare(
   field: Str,
   level: Level,
+  reference: Str?,
   design: Design,
   observations: Observations,
   solution: Solution,
 ) -> Comparison fails ComparisonError {
   if design.kind_of(field) != :categorical { fail :not_categorical(field) }
   categories = design.categories(field)
+  reference_place = reference.map(name => {
+    categories.find(name) else fail ComparisonError.bad_value(:unseen_category(field, name))
+  })
 
   rows = observations.matrix(design, Row([(field, :category(categories[0]))])) catch _ {
     panic("the fit made these products")
   }
 
+  pairs = pairs_of(categories.size, reference_place)
   contrasts = List.filled_by(categories.size, place => Contrast { place })
+    + pairs.map(((place, less)) => Contrast { place, less })
   measures = solution.measure(Average(rows, design.steps(field)), contrasts) catch _ {
     fail :out_of_range
   }
@@ -69,16 +97,47 @@ internal fn compare(
     estimate: estimate(measures[place], noise),
   })
 
-  Comparison { field, means }
+  var differences = List<Difference>()
+  for index, (place, less) in pairs {
+    found = estimate(measures[categories.size + index], noise)
+    differences.push(Difference {
+      category: categories[place],
+      less: categories[less],
+      estimate: found,
+      t_test: t_test(found, solution.residual_df),
+    })
+  }
+
+  for index, p_value in holm.adjust(differences.map(difference => difference.t_test?.p_value)) {
+    differences[index].holm_p_value = p_value
+  }
+
+  Comparison { field, means, differences }
+}
+
+// Returns the places of each difference's categories. The second is taken from the first.
+fn pairs_of(count: Size, reference: Size?) -> List<(Size, Size)> {
+  var pairs = List<(Size, Size)>()
+  if reference is some(less) {
+    for place in 0..count {
+      if place != less { pairs.push((place, less)) }
+    }
+  } else {
+    for earlier in 0..count {
+      for later in earlier + 1..count { pairs.push((later, earlier)) }
+    }
+  }
+
+  pairs
 }
 
 // An interval reaches `critical` standard errors to each side.
-type Noise { sd: F64, df: Size, critical: F64 }
+type Noise { sd: F64, critical: F64 }
 
 // Returns none if there are no residual degrees of freedom.
 fn Noise.of(solution: Solution, level: Level) -> Noise? {
   sd = try (residual_sd(solution) catch _ { panic("the fit reported it") })
-  Noise { sd, df: solution.residual_df, critical: t_critical(level, solution.residual_df) }
+  Noise { sd, critical: t_critical(level, solution.residual_df) }
 }
 
 fn estimate(determined: Measure?, known: Noise?) -> Estimate? fails ComparisonError {
@@ -92,4 +151,14 @@ fn estimate(determined: Measure?, known: Noise?) -> Estimate? fails ComparisonEr
   if underflows or not (value.abs() + margin).is_finite() { fail :out_of_range }
   interval = Interval { low: value - margin, high: value + margin }
   Estimate { value, standard_error, interval }
+}
+
+fn t_test(determined: Estimate?, df: Size) -> Significance? fails ComparisonError {
+  found = try determined
+  standard_error = try found.standard_error
+  if standard_error == 0.0 { return none }
+
+  t = found.value / standard_error
+  if not t.is_finite() { fail :out_of_range }
+  Significance { statistic: t, p_value: t_tails(t, df) }
 }

@@ -31,6 +31,7 @@ pub type AdjustedTests = adjusted.AdjustedTests
 pub type Comparison = comparison.Comparison
 pub type ComparisonError = comparison.ComparisonError
 pub type AdjustedMean = comparison.AdjustedMean
+pub type Difference = comparison.Difference
 pub type Estimate = comparison.Estimate
 
 // For a Record's optional field.
@@ -127,9 +128,11 @@ pub fn Model.adjusted_tests(self) -> AdjustedTests fails FitError {
   AdjustedTests { tests }
 }
 
-// Compares the categories of a field, other things being equal.
-pub fn Model.compare(self, field: Str, level: Level = 0.95) -> Comparison fails ComparisonError {
-  comparison.compare(field, level, @design, @sample.observations, @solution)
+// Compares the categories of a field, other things being equal. With a `reference`, only the
+// differences from that category are listed.
+pub fn Model.compare(self, field: Str, level: Level = 0.95, reference: Str? = none) -> Comparison
+    fails ComparisonError {
+  comparison.compare(field, level, reference, @design, @sample.observations, @solution)
 }
 
 // Whether every term that uses the field has columns for this category.

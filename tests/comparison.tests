@@ -1,4 +1,4 @@
-import linfit { Estimate, Model }
+import linfit { Comparison, Estimate, Interval, Model }
 import ./samples { agrees, empty_cell, fit_named, pay, prices, rounds_to, rows, yields }
 
 fn trial() -> Model {
@@ -19,6 +19,10 @@ fn trial() -> Model {
 }
 
 fn price_model() -> Model { fit_named(rows(prices), "size region size:region") }
+
+fn pairs(comparison: Comparison) -> List<Text> {
+  comparison.differences.map(difference => "{difference.category} - {difference.less}")
+}
 
 fn runs(estimate: Estimate?, low: Str, high: Str) -> Bool {
   rounds_to(estimate?.interval?.low, low) and rounds_to(estimate?.interval?.high, high)
@@ -67,4 +71,85 @@ test "with no residual degrees of freedom, means have no standard errors" {
 test "only a field that a term uses as a category can be compared" {
   field = each("size", "y", "colour")
   expect price_model().compare(field) fails :not_categorical(field)
+}
+
+test "men are paid 1 more than women of the same grade" {
+  comparison = fit_named(rows(pay), each("sex grade", "grade sex")).compare("sex")
+  expect pairs(comparison) == ["M - F"]
+
+  gap = comparison.differences[0]
+  expect agrees(gap.estimate?.value, 1.0) and rounds_to(gap.estimate?.standard_error, "1.4606")
+  expect runs(gap.estimate, "-2.7546", "4.7546") and rounds_to(gap.t_test?.p_value, "0.5240")
+  expect rounds_to(gap.t_test?.statistic, "0.6847")
+}
+
+test "a difference is averaged over an interaction" {
+  gap = price_model().compare("region").differences[0].estimate
+  expect rounds_to(gap?.value, "160.008") and rounds_to(gap?.standard_error, "1.0021")
+}
+
+test "every pair is compared, with Holm's adjustment" {
+  comparison = trial().compare("arm")
+  expect pairs(comparison) == ["high - control", "low - control", "low - high"]
+
+  (index, value, p, holm) = each(
+    (0, 5.0, "0.004928", "0.014784"),
+    (1, 3.0, "0.040767", "0.081535"),
+    (2, -2.0, "0.133975", "0.133975"),
+  )
+
+  found = comparison.differences[index]
+  expect agrees(found.estimate?.value, value)
+  expect rounds_to(found.estimate?.standard_error, "1.1547")
+  expect rounds_to(found.t_test?.p_value, p) and rounds_to(found.holm_p_value, holm)
+}
+
+test "with a reference, each other category is measured from it" {
+  from_control = trial().compare("arm", reference: "control")
+  expect from_control.means == trial().compare("arm").means
+  expect pairs(from_control) == ["high - control", "low - control"]
+  expect rounds_to(from_control.differences[0].holm_p_value, "0.009856")
+  expect rounds_to(from_control.differences[1].holm_p_value, "0.040767")
+
+  from_low = trial().compare("arm", reference: "low")
+  expect pairs(from_low) == ["control - low", "high - low"]
+  expect from_low.differences.map(difference => difference.estimate?.value) == [-3.0, 2.0]
+}
+
+test "a reference that was never seen is refused by name" {
+  expect price_model().compare("region", reference: "west") fails :bad_value(
+    :unseen_category("region", "west")
+  )
+}
+
+test "a difference may be determined though neither mean is, and only it counts for Holm" {
+  comparison = fit_named(rows(yields), "block seed").compare("seed")
+  expect pairs(comparison) == ["b - a", "c - a", "c - b"]
+
+  found = comparison.differences[0]
+  expect agrees(found.estimate?.value, 5.0) and rounds_to(found.estimate?.standard_error, "1.4142")
+  expect rounds_to(found.t_test?.p_value, "0.038486") and rounds_to(found.holm_p_value, "0.038486")
+  for other in comparison.differences[1..] {
+    expect not other.is_determined() and other.t_test is none and other.holm_p_value is none
+  }
+}
+
+test "a difference from an undetermined mean is undetermined" {
+  expect fit_named(rows(empty_cell), "g h g:h").compare("g").differences[0].estimate is none
+}
+
+test "with no residual degrees of freedom or an exact fit, a difference has no test" {
+  (data, standard_error, interval) = each(
+    ("y g\n1 a\n4 b", none, none),
+    ("y g\n1 a\n4 b\n1 a", some(0.0), some(Interval { low: 3.0, high: 3.0 })),
+  )
+
+  found = fit_named(rows(data), "g").compare("g").differences[0]
+  expect found.estimate == Estimate { value: 3.0, standard_error, interval }
+  expect found.t_test is none and found.holm_p_value is none
+}
+
+test "a field with one category has its mean, and no differences" {
+  comparison = fit_named(rows("y g\n1 a\n4 a"), "g").compare("g", reference: each(none, some("a")))
+  expect comparison.means[0].estimate?.value == 2.5 and comparison.differences.is_empty()
 }
