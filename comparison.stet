@@ -1,4 +1,4 @@
-// Compares the categories of one field, with the other fields as they were.
+// Compares the categories of one field, with the other fields as they were or at fixed values.
 
 import ./design { Design }
 import ./inference { Significance, residual_sd }
@@ -12,7 +12,10 @@ import ./records { RecordProblem, Row }
 pub type ComparisonError =
   // No term uses the compared field as a category.
   | not_categorical(field: Text)
-  // The reference is a category that was never seen.
+  | compared_and_fixed(field: Text)
+  // A field is fixed, but no term uses it.
+  | unused_field(field: Text)
+  // The reference or a fixed value is one that `predict` would refuse in a record.
   | bad_value(problem: RecordProblem)
   | out_of_range
 
@@ -20,6 +23,8 @@ pub ComparisonError is Shown {
   fn text(self) -> Text {
     match self {
       :not_categorical(field) => "{field} can't be compared, since no term uses it as a category"
+      :compared_and_fixed(field) => "{field} can't be fixed, since it's the one that's compared"
+      :unused_field(field) => "{field} can't be fixed, since no term uses it"
       :bad_value(problem) => "{problem}"
       :out_of_range => "a result is too large or small for a float, so change the fields' units"
     }
@@ -68,6 +73,7 @@ internal fn compare(
   field: Str,
   level: Level,
   reference: Str?,
+  fixed: Row,
   design: Design,
   observations: Observations,
   solution: Solution,
@@ -78,9 +84,15 @@ internal fn compare(
     categories.find(name) else fail ComparisonError.bad_value(:unseen_category(field, name))
   })
 
-  rows = observations.matrix(design, Row([(field, :category(categories[0]))])) catch _ {
-    panic("the fit made these products")
+  for name, _ in fixed.values {
+    if name == field { fail :compared_and_fixed(name) }
+    if design.kind_of(name) is none { fail :unused_field(name) }
   }
+
+  // The records' own values were all fitted, so a problem can only be with a fixed one.
+  var settings = copy fixed
+  settings.values[field] = :category(categories[0])
+  rows = observations.matrix(design, settings) catch problem { fail :bad_value(problem) }
 
   pairs = pairs_of(categories.size, reference_place)
   contrasts = List.filled_by(categories.size, place => Contrast { place })

@@ -129,10 +129,16 @@ pub fn Model.adjusted_tests(self) -> AdjustedTests fails FitError {
 }
 
 // Compares the categories of a field, other things being equal. With a `reference`, only the
-// differences from that category are listed.
-pub fn Model.compare(self, field: Str, level: Level = 0.95, reference: Str? = none) -> Comparison
-    fails ComparisonError {
-  comparison.compare(field, level, reference, @design, @sample.observations, @solution)
+// differences from that category are listed. The values in `fixed` replace every record's own, so
+// Row([("size", :number(100.0))]) compares at a size of 100.
+pub fn Model.compare(
+  self,
+  field: Str,
+  level: Level = 0.95,
+  reference: Str? = none,
+  fixed: Row = Row([]),
+) -> Comparison fails ComparisonError {
+  comparison.compare(field, level, reference, fixed, @design, @sample.observations, @solution)
 }
 
 // Whether every term that uses the field has columns for this category.

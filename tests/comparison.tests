@@ -1,4 +1,4 @@
-import linfit { Comparison, Estimate, Interval, Model }
+import linfit { Comparison, Estimate, Interval, Model, RecordProblem, Row, Value }
 import ./samples { agrees, empty_cell, fit_named, pay, prices, rounds_to, rows, yields }
 
 fn trial() -> Model {
@@ -152,4 +152,73 @@ test "with no residual degrees of freedom or an exact fit, a difference has no t
 test "a field with one category has its mean, and no differences" {
   comparison = fit_named(rows("y g\n1 a\n4 a"), "g").compare("g", reference: each(none, some("a")))
   expect comparison.means[0].estimate?.value == 2.5 and comparison.differences.is_empty()
+}
+
+test "regions are compared at a fixed size" {
+  comparison = price_model().compare("region", fixed: Row([("size", :number(100.0))]))
+  expect comparison.means.map(mean => Int(mean.count)) == [3, 4]
+  expect rounds_to(comparison.means[0].estimate?.value, "227.540")
+  expect rounds_to(comparison.means[1].estimate?.value, "413.035")
+
+  gap = comparison.differences[0].estimate
+  expect rounds_to(gap?.value, "185.494") and runs(gap, "182.044", "188.945")
+}
+
+test "fixing a category can avoid a combination that no record has" {
+  model = fit_named(rows(empty_cell), "g h g:h")
+  comparison = model.compare("g", fixed: Row([("h", :category("u"))]))
+  expect comparison.means.map(mean => mean.estimate?.value) == [2.0, 7.0]
+
+  gap = comparison.differences[0].estimate
+  expect agrees(gap?.value, 5.0) and runs(gap, "0.4993", "9.5007")
+}
+
+test "a difference whose standard error is 0 has no test" {
+  model = fit_named(rows(prices), "size:region")
+  found = model.compare("region", fixed: Row([("size", :number(0.0))])).differences[0]
+  expect found.estimate?.value == 0.0 and found.estimate?.standard_error == 0.0
+  expect found.t_test is none and found.holm_p_value is none
+}
+
+test "the compared field can't be fixed, and nor can one that no term uses" {
+  expect price_model()
+    .compare("region", fixed: Row([("region", :category("north"))])) fails :compared_and_fixed(
+      "region"
+    )
+
+  field = each("colour", "y")
+  expect price_model().compare("region", fixed: Row([(field, :number(1.0))])) fails :unused_field(
+    field
+  )
+}
+
+test "a fixed number that's missing, not finite or a category is refused by name" {
+  (value, problem) = each(
+    (Value.category("large"), RecordProblem.not_a_number("size")),
+    (Value.missing, RecordProblem.missing("size")),
+    (Value.number(0.0 / 0.0), RecordProblem.not_finite("size")),
+    (Value.number(F64.infinity()), RecordProblem.not_finite("size")),
+  )
+
+  expect price_model().compare("region", fixed: Row([("size", value)])) fails :bad_value(problem)
+}
+
+test "a fixed category that's unseen, missing or a number is refused by name" {
+  (value, problem) = each(
+    (Value.category("w"), RecordProblem.unseen_category("h", "w")),
+    (Value.missing, RecordProblem.missing("h")),
+    (Value.number(1.0), RecordProblem.not_a_category("h")),
+  )
+
+  model = fit_named(rows(empty_cell), "g h g:h")
+  expect model.compare("g", fixed: Row([("h", value)])) fails :bad_value(problem)
+}
+
+test "a fixed value is refused if a float can't hold its square, or the answer" {
+  squared = fit_named(rows(prices), "region size:size")
+  expect squared.compare("region", fixed: Row([("size", :number(1e200))])) fails :bad_value(
+    :product_out_of_range("size:size")
+  )
+
+  expect price_model().compare("region", fixed: Row([("size", :number(1e308))])) fails :out_of_range
 }

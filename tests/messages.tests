@@ -1,4 +1,4 @@
-import linfit { FitError, RecordProblem }
+import linfit { ComparisonError, FitError, RecordProblem }
 
 test "a record's problem is shown with its position, and names what's at fault" {
   problem: RecordProblem = each(
@@ -22,4 +22,15 @@ test "a column that's nearly implied is named" {
 
 test "the limit on columns is named when it's passed" {
   expect "{FitError.too_many_columns(9)}" == "the terms expand to more than max_columns, which is 9"
+}
+
+test "a refused comparison names the field" {
+  error: ComparisonError = each(
+    :not_categorical("size"),
+    :compared_and_fixed("size"),
+    :unused_field("size"),
+    :bad_value(:missing("size")),
+  )
+
+  expect "{error}".starts_with("size ")
 }
