@@ -8,6 +8,7 @@ import ./numeric/holm
 import ./numeric/least_squares { Average, Contrast, Measure, OutOfRange, Solution }
 import ./observations { Observations }
 import ./records { RecordProblem, Row }
+import ./report
 
 pub type ComparisonError =
   // No term uses the compared field as a category.
@@ -68,6 +69,9 @@ pub data Comparison {
   // reference, it's each other category less that one, in sorted order.
   differences: List<Difference>,
 }
+
+// The means and the differences, as tables for a person to read.
+pub fn Comparison.summary(self) -> Text { report.comparison_tables(self) }
 
 internal fn compare(
   field: Str,

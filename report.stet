@@ -1,6 +1,7 @@
-// Lays a fitted model out as plain text.
+// Lays a fitted model and its answers out as plain text.
 
 import unicode { format_table }
+import ./comparison { Comparison, Estimate }
 import ./linfit { Column, Model, Significance, TermTest }
 
 internal fn summary(model: Model) -> Text {
@@ -24,8 +25,43 @@ internal fn term_table(tests: [TermTest]) -> Text {
   aligned(rows)
 }
 
+internal fn comparison_tables(comparison: Comparison) -> Text {
+  var means: List<List<Text>> = [[comparison.field, "count", "mean", "std error", "low", "high"]]
+  for mean in comparison.means {
+    means.push([mean.category, "{mean.count}"].list() + estimate_cells(mean.estimate))
+  }
+
+  var differences: List<List<Text>> = [
+    ["difference", "estimate", "std error", "low", "high", "t", "p", "Holm p"],
+  ]
+  for each in comparison.differences {
+    var cells = ["{each.category} - {each.less}"].list() + estimate_cells(each.estimate)
+    if each.is_determined() {
+      cells.append(test_cells(each.t_test) + [figure(each.holm_p_value)])
+    }
+
+    differences.push(cells)
+  }
+
+  [aligned(means), aligned(differences)].join("\n")
+}
+
 fn aligned(rows: [List<Text>]) -> Text {
-  format_table(rows, [:left, :right, :right, :right, :right])
+  format_table(rows, List.filled_by(rows[0].size, column => if column == 0 {
+    :left
+  } else {
+    :right
+  }))
+}
+
+fn estimate_cells(determined: Estimate?) -> List<Text> {
+  estimate = determined else return ["undetermined"]
+  [
+    figure(estimate.value),
+    figure(estimate.standard_error),
+    figure(estimate.interval?.low),
+    figure(estimate.interval?.high),
+  ]
 }
 
 fn column_cells(column: Column) -> List<Text> {

@@ -222,3 +222,30 @@ test "a fixed value is refused if a float can't hold its square, or the answer" 
 
   expect price_model().compare("region", fixed: Row([("size", :number(1e308))])) fails :out_of_range
 }
+
+test "a comparison prints as tables, which mark what's undetermined" {
+  expect fit_named(rows(yields), "block seed").compare("seed").summary() == """
+    seed  count          mean  std error  low  high
+    a         2  undetermined
+    b         2  undetermined
+    c         2  undetermined
+
+    difference      estimate  std error     low   high      t        p   Holm p
+    b - a              5.000      1.414  0.4993  9.501  3.536  0.03849  0.03849
+    c - a       undetermined
+    c - b       undetermined
+
+    """
+}
+
+test "a figure that doesn't exist prints as a dash" {
+  expect fit_named(rows("y g\n1 a\n4 b\n1 a"), "g").compare("g").summary() == """
+    g  count   mean  std error    low   high
+    a      2  1.000          0  1.000  1.000
+    b      1  4.000          0  4.000  4.000
+
+    difference  estimate  std error    low   high  t  p  Holm p
+    b - a          3.000          0  3.000  3.000  -  -       -
+
+    """
+}
