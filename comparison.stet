@@ -5,7 +5,7 @@ import ./inference { Significance, residual_sd }
 import ./linfit { Interval, Level }
 import ./numeric/distributions { t_critical, t_tails }
 import ./numeric/holm
-import ./numeric/least_squares { Average, Contrast, Measure, OutOfRange, Solution }
+import ./numeric/least_squares { Average, Contrast, Measure, Solution }
 import ./observations { Observations }
 import ./records { RecordProblem, Row }
 import ./report
@@ -19,6 +19,8 @@ pub type ComparisonError =
   // The reference or a fixed value is one that `predict` would refuse in a record.
   | bad_value(problem: RecordProblem)
   | out_of_range
+  // Floats can't tell which of the compared field's means are determined.
+  | unsettled(field: Text)
 
 pub ComparisonError is Shown {
   fn text(self) -> Text {
@@ -28,6 +30,7 @@ pub ComparisonError is Shown {
       :unused_field(field) => "{field} can't be fixed, since no term uses it"
       :bad_value(problem) => "{problem}"
       :out_of_range => "a result is too large or small for a float, so change the fields' units"
+      :unsettled(field) => "{field} has means that floats can't show to be determined or not"
     }
   }
 }
@@ -98,11 +101,17 @@ internal fn compare(
   settings.values[field] = :category(categories[0])
   rows = observations.matrix(design, settings) catch problem { fail :bad_value(problem) }
 
+  matrix = observations.matrix(design) catch _ { panic("the fit made these products") }
   pairs = pairs_of(categories.size, reference_place)
-  contrasts = List.filled_by(categories.size, place => Contrast { place })
-    + pairs.map(((place, less)) => Contrast { place, less })
-  measures = solution.measure(Average(rows, design.steps(field)), contrasts) catch _ {
-    fail :out_of_range
+  measures = {
+    average = Average(rows, design.steps(field), observations.rounded(design, fixed))
+    contrasts = pairs.map(((place, less)) => Contrast { place, less })
+    solution.measure(average, categories.size, contrasts, matrix)
+  } catch problem {
+    match problem {
+      :out_of_range => fail :out_of_range
+      :unsettled => fail :unsettled(field)
+    }
   }
 
   noise = Noise.of(solution, level)

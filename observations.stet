@@ -1,7 +1,7 @@
 // What the usable records held, which a model keeps so that it can answer later questions.
 
 import ./design { Design }
-import ./numeric/least_squares { Matrix }
+import ./numeric/least_squares { Matrix, Rounded }
 import ./records { Record, RecordProblem, Row, Value, Variable }
 
 // One field's value in each record. A category is kept as its position among those that were seen.
@@ -49,6 +49,26 @@ pub fn Observations.matrix(self, design: Design, settings: Row = Row([])) -> Mat
 
   matrix
 }
+
+// Returns the fields that may have been rounded, either in a record or in the settings.
+pub fn Observations.rounded(self, design: Design, settings: Row) -> Rounded {
+  var names = Set<Text>()
+  for name, field in @fields {
+    if field.numbers.any(may_be_rounded)
+        or (settings.values.get(name) is some(:number(x)) and may_be_rounded(x)) {
+      names.add(name)
+    }
+  }
+
+  fields = List.filled_by(design.labels.size, column => {
+    design.numeric_fields(column).filter_map(name => names.position(name).map(at => Size(at)))
+  })
+
+  Rounded { count: names.size, fields }
+}
+
+// Floats hold every whole number up to 2^53, so those are taken as they are.
+fn may_be_rounded(x: F64) -> Bool { x != x.round() or x.abs() > F64(1 << 53) }
 
 type Observation { all: read Observations, index: Size, settings: read Row }
 

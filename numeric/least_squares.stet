@@ -1,8 +1,9 @@
 // Solves least-squares problems, and leaves out each column that earlier ones imply.
 
-part averages, refinement, relations
+part averages, determinacy, refinement, relations
 
 import math
+import random
 import ./householder { Reflection, Triangle, add_multiple, back_substitute, forward_substitute }
 import ./precise { Precise }
 

@@ -2,7 +2,7 @@
 
 import linfit { Model, Row, categorical, fit, interaction, numeric }
 import random
-import ./exact { ExactFit, Vector, column_of, indicator, length_of }
+import ./exact { ExactFit, Vector, allowed_share, column_of, indicator, length_of, own_length }
 import ./samples { agrees, rows }
 import ./studies { Study, any_distant_study, distant_study }
 
@@ -11,22 +11,11 @@ fn kept_columns(study: Study, model: Model) -> List<Vector> {
   kept.map(column => column_of(study.records, column.label))
 }
 
-// The length of the part of a column that the others don't explain.
-fn own_length(columns: [Vector], index: Size) -> F64 {
-  ExactFit(columns[..index] + columns[index + 1..], columns[index]).squares().sqrt()
-}
-
 // The lengths of a column and of those that make it up, which the tolerance is a share of.
 fn combined_length(columns: [Vector], made: ExactFit, values: Vector) -> F64 {
   var total = length_of(values)
   for k, weight in made.weights { total += weight.abs() * length_of(columns[k]) }
   total
-}
-
-// The share of a figure that floats may lose, which grows as columns come near implying each other.
-fn allowed_share(columns: [Vector]) -> F64 {
-  ratios = List.filled_by(columns.size, k => length_of(columns[k]) / own_length(columns, k))
-  3e-14 + 4e-15 * (ratios.max() else 0.0)
 }
 
 test "a column is redundant just when the kept ones before it imply it" (seed: u32) {

@@ -81,3 +81,14 @@ pub fn independent(columns: [Vector]) -> List<Vector> {
 
   kept
 }
+
+// The length of the part of a column that the others don't explain.
+pub fn own_length(columns: [Vector], index: Size) -> F64 {
+  ExactFit(columns[..index] + columns[index + 1..], columns[index]).squares().sqrt()
+}
+
+// The share of a figure that floats may lose, which grows as columns come near implying each other.
+pub fn allowed_share(columns: [Vector]) -> F64 {
+  ratios = List.filled_by(columns.size, k => length_of(columns[k]) / own_length(columns, k))
+  3e-14 + 4e-15 * (ratios.max() else 0.0)
+}

@@ -3,9 +3,9 @@
 import big { Integer }
 import linfit { Estimate, Row }
 import random
-import ./exact { ExactFit, Vector, column_of, indicator }
+import ./exact { ExactFit, Vector, allowed_share, column_of, indicator }
 import ./samples { agrees }
-import ./studies { Study, random_study }
+import ./studies { Study, distant_study, random_study }
 
 data Question { field: Text, fixed: Row }
 
@@ -62,7 +62,7 @@ fn Reference.measure(self, row: Vector) -> (F64, F64)? {
   (-error / divisor, own[..count].sum(x => x * x).sqrt() / divisor)
 }
 
-fn check_against_exact(study: Study, question: Question) {
+fn check_against_exact(study: Study, question: Question, share: F64 = 1e-10) {
   model = study.fitted()
   comparison = model.compare(question.field, fixed: question.fixed)
   reference = Reference(study)
@@ -89,7 +89,9 @@ fn check_against_exact(study: Study, question: Question) {
     (value, unit_error) = expected else continue
     allowed = 1e-15 * value.abs() + 1e-10 * variation * unit_error
     expect estimate is some(found) and found.value.is_near(value, allowed)
-    if model.residual_sd is some(sd) { expect agrees(estimate?.standard_error, sd * unit_error) }
+    if model.residual_sd is some(sd) {
+      expect agrees(estimate?.standard_error, sd * unit_error, share)
+    }
   }
 }
 
@@ -97,4 +99,13 @@ test "means and differences are the exact ones, and have figures just when deter
   var rng = random.new(seed), study = random_study(edit rng)
   question = random_question(edit rng, edit study)
   check_against_exact(study, question)
+}
+
+test "where columns nearly cancel, only standard errors lose digits" (seed: u32) {
+  var rng = random.new(seed), study = distant_study(edit rng)
+  question = random_question(edit rng, edit study)
+  model = study.fitted() catch :nearly_implied(_) { return }
+  if not study.has_rank_of(model) { return }
+
+  check_against_exact(study, question, 10.0 * allowed_share(study.exact_columns(study.terms)))
 }

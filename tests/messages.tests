@@ -30,6 +30,7 @@ test "a refused comparison names the field" {
     :compared_and_fixed("size"),
     :unused_field("size"),
     :bad_value(:missing("size")),
+    :unsettled("size"),
   )
 
   expect "{error}".starts_with("size ")

@@ -1,0 +1,207 @@
+// Decides whether an average of rows keeps the relations between the columns, and so has the same
+// fitted value in every least-squares solution.
+//
+// The test for one new row won't do. A record that breaks a relation moves an average of a million
+// by a millionth of that, which may be less than one row's rounding. So relations are found again
+// to 32 digits, and only the fields that may have been rounded can excuse a miss.
+
+part of least_squares
+
+// The share of a sum's terms that it may be off by, when it's worked out with 32 digits.
+const precise_tolerance = tolerance * tolerance
+
+// A sum of columns that comes to 0, up to rounding, in each of the matrix's rows.
+type Relation {
+  // Here the implied columns in the sum have positions too, after the kept ones.
+  columns: List<Column>,
+  weights: List<Precise>,
+  // The most that one of the matrix's rows is off by.
+  worst_row: F64 = 0.0,
+  // How far the whole sum could be off through the arithmetic, and through that and the fields.
+  arithmetic: F64 = 0.0,
+  slack: F64 = 0.0,
+}
+
+// How far a row is off from a relation, and how much of that its own rounding could account for.
+type Miss { amount: F64, rounding: F64 }
+
+// Blends the dependences into one relation, with shares so irregular that a row which breaks any of
+// them breaks the blend. That takes a few passes over the matrix, however many there are.
+fn Relation.new(
+  dependences: [Dependence],
+  solution: Solution,
+  matrix: Matrix,
+  rounded: Rounded,
+) -> Relation {
+  rank = solution.rank()
+  var rng = random.new(1), columns = copy solution.columns
+  var weights = List.filled(rank, Precise {}), implied = List.filled(columns.size, Column.implied)
+  var shares = List<Precise>()
+  for dependence in dependences {
+    share = Precise { high: (1.0 + rng.float()) / dependence.lengths(solution.basis).sum() }
+    for k, weight in dependence.weights { weights[k].add(weight.times(share)) }
+    implied[dependence.column] = :kept(shares.size, dependence.exponent)
+    columns[dependence.column] = :kept(rank + shares.size, dependence.exponent)
+    shares.push(share)
+  }
+
+  // Later columns take part too, or the order of the terms would decide what counts as rounding.
+  arithmetic = precise_tolerance * F64(dependences.size)
+  _ = refine(edit weights, solution.basis, matrix, solution.columns, arithmetic, row => {
+    combine(shares, implied, matrix.row(row))
+  })
+
+  weights.append(shares.map(share => Precise { high: -share.high }))
+  var relation = Relation { columns, weights: weights.map(each => each.normalized()), arithmetic }
+  var amounts = 0.0, roundings = 0.0, worst_row = 0.0
+  for index in 0..matrix.height() {
+    miss = relation.miss(matrix.row(index), rounded)
+    worst_row = max(worst_row, miss.amount)
+    amounts += miss.amount.powi(2)
+    roundings += miss.rounding.powi(2)
+  }
+
+  Relation { ..relation, worst_row, slack: amounts.sqrt() + roundings.sqrt() + arithmetic }
+}
+
+// The length of each kept column's part in making up the implied one.
+fn Dependence.lengths(self, basis: Basis) -> List<F64> {
+  List.filled_by(@weights.size, k => @weights[k].value().abs() * basis.lengths[k])
+}
+
+// Columns that share a field are rounded together, so their changes may cancel.
+simd fn Relation.miss(self, row: [Entry], rounded: Rounded) -> Miss {
+  var total = Precise {}, size = 0.0, changes = List.filled(rounded.count, 0.0)
+  for entry in row {
+    :kept(position, exponent) = @columns[entry.column] else continue
+    part = @weights[position].times(entry.scaled(exponent))
+    total.add(part)
+    size += part.high.abs()
+    for field in rounded.fields[entry.column] { changes[field] += part.high }
+  }
+
+  rounding = tolerance * changes.sum(change => change.abs()) + precise_tolerance * size
+  Miss { amount: total.value().abs(), rounding: rounding + @usual_miss(size) }
+}
+
+// Any row may be about as far off as the matrix's own are, unless its parts are too small for that.
+fn Relation.usual_miss(self, size: F64) -> F64 { min(2.0 * @worst_row, close_enough * size) }
+
+// A contrast that's yet to be judged, and the unit_error of its row. One that's presumed to be
+// determined is only screened, since a pass over the records for every pair would be slow.
+type Candidate { contrast: Contrast, unit_error: F64, is_presumed: Bool }
+
+// Returns whether the contrast keeps the relation, or none if only its records can tell.
+fn Relation.screen(self, average: Average, candidate: Candidate) -> Bool? fails Unmeasurable {
+  amount = combine(@weights, @columns, average.row(candidate.contrast)).value().abs()
+  var size = 0.0, rounding = 0.0
+  for entry in average.contrasted(average.sizes, candidate.contrast) {
+    :kept(position, exponent) = @columns[entry.column] else continue
+    part = (@weights[position].high * entry.value.ldexp(-exponent)).abs()
+    size += part
+    rounding += part * average.rounded.share(entry.column)
+  }
+
+  if not size.is_finite() { fail :out_of_range }
+
+  // What the matrix's rows are off by is noise in the weights, with a standard error of its own.
+  noise = candidate.unit_error * (8.0 * @worst_row + @arithmetic)
+  if amount <= noise + precise_tolerance * size { return true }
+  if amount > rounding + @usual_miss(size) + 2.0 * candidate.unit_error * @slack { return false }
+  none
+}
+
+// Whether rounding could account for what the records are off by in all. None can excuse much more
+// than it's off by itself, so those that keep the relation don't hide one that breaks it.
+fn Relation.is_kept_by_records(
+  self,
+  average: Average,
+  candidate: Candidate,
+  solution: Solution,
+) -> Bool {
+  count = average.rows.height()
+  total = F64(count) * combine(@weights, @columns, average.row(candidate.contrast)).value().abs()
+  var excused = 0.0, allowed = F64(count) * 2.0 * candidate.unit_error * @slack
+  for index in 0..count {
+    row = average.contrasted(average.rows.row(index), candidate.contrast)
+    miss = @miss(row, average.rounded)
+    allowed += miss.rounding
+    if 2.0 * miss.amount <= miss.rounding {
+      excused += 2.0 * miss.amount + @arithmetic
+    } else if excused < total {
+      in_weights = 2.0 * solution.leverage_at(row).sqrt() * @slack
+      excused += min(2.0 * miss.amount, miss.rounding + in_weights)
+    }
+
+    if min(excused, allowed) >= total { return true }
+  }
+
+  false
+}
+
+// Returns the candidates that keep all of the dependences.
+fn Solution.keeping(
+  self,
+  dependences: [Dependence],
+  take candidates: List<Candidate>,
+  average: Average,
+  matrix: Matrix,
+) -> List<Candidate> fails Unmeasurable {
+  if dependences.is_empty() or candidates.is_empty() { return candidates }
+
+  relation = Relation(dependences, self, matrix, average.rounded)
+  var kept = List<Candidate>(), unsure = List<Candidate>()
+  for candidate in candidates {
+    match relation.screen(average, candidate) {
+      some(true) => kept.push(candidate)
+      some(false) => {}
+      none if candidate.is_presumed => kept.push(candidate)
+      none => unsure.push(candidate)
+    }
+  }
+
+  if dependences.size == 1 {
+    return kept + unsure.filter(each => relation.is_kept_by_records(average, each, self))
+  }
+
+  // One relation's rounding mustn't excuse a miss in another.
+  half = dependences.size / 2
+  unsure = @keeping(dependences[..half], unsure, average, matrix)
+  kept + @keeping(dependences[half..], unsure, average, matrix)
+}
+
+// Returns the contrasts that have the same value in every least-squares solution.
+fn Solution.determined(
+  self,
+  contrasts: [Contrast],
+  presumed: Set<Contrast>,
+  average: Average,
+  matrix: Matrix,
+) -> Set<Contrast> fails Unmeasurable {
+  var candidates = List<Candidate>()
+  for contrast in contrasts {
+    if average.nonzero_columns(contrast).any(column => @columns[column] is :empty) { continue }
+    unit_error = @unit_error_at(average.row(contrast))
+    candidates.push(Candidate { contrast, unit_error, is_presumed: presumed.has(contrast) })
+  }
+
+  // Relations that no rounded field takes part in are blended apart, so that they stay exact.
+  var is_rounded = List<Bool>()
+  for column, decided in @columns {
+    if decided is :kept(_, _) {
+      is_rounded.push(not average.rounded.fields[column].is_empty())
+    }
+  }
+
+  var exact = List<Dependence>(), inexact = List<Dependence>()
+  for dependence in @dependences {
+    lengths = dependence.lengths(@basis)
+    least = close_enough * lengths.sum()
+    has_rounding = not average.rounded.fields[dependence.column].is_empty()
+      or List.filled_by(lengths.size, k => is_rounded[k] and lengths[k] > least).has(true)
+    if has_rounding { inexact.push(dependence) } else { exact.push(dependence) }
+  }
+
+  for group in [exact, inexact] { candidates = @keeping(group, candidates, average, matrix) }
+  Set.of(candidates.map(candidate => candidate.contrast))
+}

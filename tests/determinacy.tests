@@ -1,0 +1,129 @@
+// A mean or difference has figures just when the records determine it, however few decide that.
+
+import linfit { Comparison, Row }
+import random
+import ./samples { agrees, fit_named, rows }
+
+// Has a 1 for each mean that's determined, and after a space for each difference.
+fn pattern(comparison: Comparison) -> Text {
+  means = comparison.means.map(mean => "{Int(mean.is_determined())}")
+  differences = comparison.differences.map(difference => "{Int(difference.is_determined())}")
+  "{means.join("")} {differences.join("")}"
+}
+
+fn record(edit rng: random.Rng, g: Str, numbers: [(Text, F64)]) -> Row {
+  var row = Row([("y", :number(rng.normal())), ("g", :category(g))])
+  for (field, x) in numbers { row.values[field] = :number(x) }
+  row
+}
+
+const many = 30_000
+
+test "one record in a block of its own leaves no mean determined, whatever else is redundant" {
+  var rng = random.new(1)
+  records = List.filled_by(many, at => {
+    start = 1.8e9 + 3600.0 * rng.float()
+    duration = rng.float()
+    g = if at == 7 { "c" } else { ["a", "b"][at % 2] }
+    var row = record(edit rng, g, [("start", start), ("end", start + duration), ("span", duration)])
+    row.values["block"] = :category(if at == 7 { "y" } else { "x" })
+    row
+  })
+
+  terms = each("block g", "start end span block g", "g span end start block")
+  expect pattern(fit_named(records, terms).compare("g")) == "000 100"
+}
+
+test "one record that's a second later leaves undetermined the mean that needs a slope" {
+  var rng = random.new(1)
+  time = each(5.0, 1.8e9, 1.8e9 + 0.1)
+  records = List.filled_by(many, at => {
+    record(edit rng, ["a", "b"][at % 2], [("t", time + F64(Int(at == 0)))])
+  })
+
+  model = fit_named(records, each("t g t:g", "t:g g"))
+  expect pattern(model.compare("g")) == "10 0"
+  expect pattern(model.compare("g", fixed: Row([("t", :number(time))]))) == "11 1"
+}
+
+test "one job that's a second longer leaves undetermined the means that need its category" {
+  var rng = random.new(1)
+  records = List.filled_by(many, at => {
+    start = 1.8e9 + 3600.0 * rng.float()
+    (g, duration) = if at == 7 { ("c", 61.1) } else { (["a", "b"][at % 2], 60.1) }
+    record(edit rng, g, [("start", start), ("end", start + duration)])
+  })
+
+  expect pattern(fit_named(records, each("start end g", "g end start")).compare("g")) == "000 100"
+}
+
+test "a lone record's category has a mean just if that record is at the average time" {
+  var rng = random.new(1)
+  (late, expected) = each((0.0, "11 1"), (1.0, "10 0"))
+  var records = List.filled_by(many + 1, at => {
+    size = 100.0 * rng.float()
+    time = 1.8e9 + F64(at - many / 2) + if at == 0 { late } else { 0.0 }
+    feet = (size / 0.3048).round_to(12)
+    record(edit rng, "a", [("t", time), ("meters", size), ("feet", feet)])
+  })
+
+  records[many / 2].values["g"] = :category("b")
+  model = fit_named(records, each("t g t:g", "meters feet t g t:g"))
+  expect pattern(model.compare("g")) == expected
+}
+
+test "decimals whose average is a category's only dose determine its mean, though floats round it" {
+  var rng = random.new(1)
+  doses = each([0.1, 0.2, 0.3], [0.333333333333333, 0.666666666666667, 1.0])
+  records = List.filled_by(each(6, many), at => {
+    record(edit rng, ["a", "b", "a"][at % 3], [("dose", doses[at % 3])])
+  })
+
+  expect pattern(fit_named(records, "dose g dose:g").compare("g")) == "11 1"
+}
+
+test "decimals that average 0 need no slope, and make no difference to test" {
+  data = rows("y x g\n1 0.1 a\n2 0.2 a\n4 -0.3 a\n3 0 b\n5 0 b")
+  expect pattern(fit_named(data, "g x:g").compare("g")) == "11 1"
+
+  found = fit_named(data, "x:g").compare("g").differences[0]
+  expect found.estimate?.value == 0.0 and found.estimate?.standard_error == 0.0
+  expect found.t_test is none
+}
+
+test "a field in two units has to be fixed in both, and at the same amount" {
+  var rng = random.new(1)
+  records = List.filled_by(each(8, 3000), at => {
+    size = 50.0 + 100.0 * rng.float()
+    record(edit rng, ["a", "b"][at % 2], [("size", size), ("feet", (size * 10.764).round_to(11))])
+  })
+
+  (terms, in_one) = each(("size feet g", "00 1"), ("g feet:g size:g", "00 0"))
+  model = fit_named(records, terms)
+  expect pattern(model.compare("g")) == "11 1"
+
+  var fixed = Row([("size", :number(100.0))])
+  expect pattern(model.compare("g", fixed: fixed)) == in_one
+  fixed.values["feet"] = :number(1076.4)
+  expect pattern(model.compare("g", fixed: fixed)) == "11 1"
+  fixed.values["feet"] = :number(1076.400001)
+  expect pattern(model.compare("g", fixed: fixed)) == in_one
+}
+
+fn at_x(terms: Str, x: F64) -> Comparison {
+  data = rows("y x g h\n1 1 a u\n2 2 a u\n4 3 b u\n3 5 b u\n6 4 c v\n9 7 c v")
+  fit_named(data, terms).compare("g", fixed: Row([("x", :number(x))]))
+}
+
+test "a tiny fixed value still needs its slope, and is refused where 32 digits can't show that" {
+  expect pattern(at_x("x:h x:g", each(1.0, 1e-20, 1e200))) == "000 100"
+  expect at_x("x:h x:g", 1e-200) fails :unsettled("g")
+}
+
+test "a difference keeps its size and its test at any fixed value" {
+  x = each(1e-200, 1e200)
+  found = at_x("x:g", x).differences[0]
+  usual = at_x("x:g", 1.0).differences[0]
+  expect usual.estimate?.value is some(value) and agrees(found.estimate?.value, value * x)
+  expect usual.t_test is some(t_test) and agrees(found.t_test?.p_value, t_test.p_value)
+}
