@@ -26,7 +26,7 @@ internal fn test_term(
   others = terms.filter(other => not other.contains(term))
   design = Design.new(others + [term], sample.categories, whole.labels.size)
     else panic("some of the terms have no more columns than all of them")
-  matrix = sample.observations.matrix(design) catch _ { panic("the fit made these products") }
+  matrix = sample.observations.matrix(design)
   solution = least_squares.solve(
     matrix,
     sample.outcomes,

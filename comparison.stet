@@ -99,14 +99,14 @@ internal fn compare(
   // The records' own values were all fitted, so a problem can only be with a fixed one.
   var settings = copy fixed
   settings.values[field] = :category(categories[0])
-  rows = observations.matrix(design, settings) catch problem { fail :bad_value(problem) }
+  changes = observations.changes(design, settings) catch problem { fail :bad_value(problem) }
 
-  matrix = observations.matrix(design) catch _ { panic("the fit made these products") }
   pairs = pairs_of(categories.size, reference_place)
   measures = {
-    average = Average(rows, design.steps(field), observations.rounded(design, fixed))
+    rounded = observations.rounded(design, fixed)
+    average = Average(observations.matrix(design), changes, design.steps(field), rounded)
     contrasts = pairs.map(((place, less)) => Contrast { place, less })
-    solution.measure(average, categories.size, contrasts, matrix)
+    solution.measure(average, categories.size, contrasts)
   } catch problem {
     match problem {
       :out_of_range => fail :out_of_range

@@ -3,7 +3,7 @@
 import ./numeric/least_squares { Entry }
 import ./numeric/precise { Precise }
 import ./records {
-  Kind, Record, RecordProblem, Variable, has_category, is_flaw, read_value, supplies,
+  Kind, Record, RecordProblem, Row, Variable, has_category, is_flaw, read_value, supplies,
 }
 import ./terms { Term }
 
@@ -214,7 +214,11 @@ pub fn Design.row(self, record: any Record) -> List<Entry> fails RecordProblem {
   entries
 }
 
-fn Expansion.entry(self, record: any Record) -> Entry fails RecordProblem {
+pub fn Expansion.uses_any(self, fields: Row) -> Bool {
+  @factors.any(factor => fields.values.has(factor.variable.field))
+}
+
+pub fn Expansion.entry(self, record: any Record) -> Entry fails RecordProblem {
   claim if succeeds { @first_column <= result.column < @end() }
   claim if succeeds {
     label_at(@factors, result.column - @first_column) == label_for(record, @factors)

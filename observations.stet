@@ -1,7 +1,7 @@
 // What the usable records held, which a model keeps so that it can answer later questions.
 
 import ./design { Design }
-import ./numeric/least_squares { Matrix, Rounded }
+import ./numeric/least_squares { Changes, Matrix, Rounded }
 import ./records { Record, RecordProblem, Row, Value, Variable }
 
 // One field's value in each record. A category is kept as its position among those that were seen.
@@ -37,17 +37,35 @@ pub fn Observations.counts(self, name: Str) -> Map<Text, Int> {
   counts
 }
 
-// Returns a row for each record, with the settings in place of its own values for those fields.
-pub fn Observations.matrix(self, design: Design, settings: Row = Row([])) -> Matrix
-    fails RecordProblem {
+// Returns a row for each record. The design's terms have to be among those that were fitted.
+pub fn Observations.matrix(self, design: Design) -> Matrix {
   row_size = design.terms.size + 1
   var matrix = Matrix { width: design.labels.size, row_size, has_intercept: true }
   matrix.entries.reserve(@size * row_size)
+  settings = Row([])
   for index in 0..@size {
-    matrix.entries.append(design.row(Observation { all: self, index, settings }))
+    row = design.row(Observation { all: self, index, settings }) catch _ { panic("it was fitted") }
+    matrix.entries.append(row)
   }
 
   matrix
+}
+
+// Returns how the matrix's rows would change with the settings in place of the records' own values.
+pub fn Observations.changes(self, design: Design, settings: Row) -> Changes fails RecordProblem {
+  var slots = List<Size>()
+  for index, term in design.terms {
+    if term.uses_any(settings) { slots.push(index + 1) }
+  }
+
+  var rows = Matrix { width: design.labels.size, row_size: slots.size }
+  rows.entries.reserve(@size * slots.size)
+  for index in 0..@size {
+    record = Observation { all: self, index, settings }
+    for slot in slots { rows.entries.push(design.terms[slot - 1].entry(record)) }
+  }
+
+  Changes { slots, rows }
 }
 
 // Returns the fields that may have been rounded, either in a record or in the settings.

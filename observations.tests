@@ -19,6 +19,13 @@ test "the usable records' rows are made again, with any settings in place of the
   expect sample.observations.matrix(design).entries
     == sample.usable.flat_map(position => design.row(records[position]))
 
-  expect sample.observations.matrix(design, Row([("region", :category("north"))])).entries
-    == [3.0, 5.0, 7.0].flat_map(size => design.row(house(:number(size), "north")))
+  moved = sample.observations.changes(design, Row([("region", :category("north"))]))
+  expect moved.slots == [1, 2]
+    and moved.rows.entries
+      == [3.0, 5.0, 7.0].flat_map(size => copy design.row(house(:number(size), "north"))[1..])
+
+  resized = sample.observations.changes(design, Row([("size", :number(9.0))]))
+  expect resized.slots == [2]
+    and resized.rows.entries
+      == ["south", "north", "south"].map(region => design.row(house(:number(9.0), region))[2])
 }

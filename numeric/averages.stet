@@ -2,15 +2,19 @@
 
 part of least_squares
 
-// Some rows, in which one field has its first category, and their average.
+// For each of a matrix's rows, the entries that replace those at some of its indexes, or slots.
+pub data Changes { slots: List<Size>, rows: Matrix }
+
+// The average of the solved matrix's rows, after changes that give one field its first category.
 pub type Average {
-  rows: Matrix,
+  matrix: Matrix,
+  changes: Changes,
   // For each column, how far its entries move when the field has its next category.
   steps: List<Size>,
   rounded: Rounded,
-  entries: List<Entry>,
+  entries: List<Entry> = [],
   // The average of each of those entries' absolute values.
-  sizes: List<Entry>,
+  sizes: List<Entry> = [],
 }
 
 // For each column, the fields in its product that may have been rounded, with a square's twice.
@@ -31,31 +35,62 @@ pub data Measure { value: F64, unit_error: F64 }
 // A figure is too large or small for a float, or floats can't tell whether it's determined.
 pub type Unmeasurable = out_of_range | unsettled
 
-pub fn Average.new(take rows: Matrix, take steps: List<Size>, take rounded: Rounded) -> Average
-    fails Unmeasurable {
+pub fn Average.new(
+  take matrix: Matrix,
+  take changes: Changes,
+  take steps: List<Size>,
+  take rounded: Rounded,
+) -> Average fails Unmeasurable {
+  var average = Average { matrix, changes, steps, rounded }
+  unchanged = List
+    .filled_by(average.matrix.row_size, slot => slot)
+    .filter(slot => { not average.changes.slots.has(slot) })
+
+  changed = List.filled_by(average.changes.slots.size, slot => slot)
+  for (entry, size) in column_means(average.matrix, unchanged)
+      + column_means(average.changes.rows, changed) {
+    average.entries.push(entry)
+    average.sizes.push(Entry { column: entry.column, value: size })
+  }
+
+  average
+}
+
+// Returns the mean and the mean absolute value of each column that these slots have entries in.
+simd fn column_means(rows: Matrix, slots: [Int]) -> List<(Entry, F64)> fails Unmeasurable {
   // Entries are scaled as they're added, so that no sum overflows.
   exponents = column_exponents(rows)
-  var totals = List.filled(rows.width, Precise {}), total_sizes = List.filled(rows.width, 0.0)
-  for entry in rows.entries {
-    exponent = exponents[entry.column] else continue
-    scaled = entry.scaled(exponent)
-    total_sizes[entry.column] += scaled.high.abs()
-    totals[entry.column].add(scaled)
-    totals[entry.column] = totals[entry.column].normalized()
+  var totals = List.filled(rows.width, Precise {}), sizes = List.filled(rows.width, 0.0)
+  for index in 0..rows.height() {
+    row = rows.row(index)
+    for slot in slots {
+      column = row[slot].column
+      scaled = row[slot].scaled(exponents[column] else continue)
+      sizes[column] += scaled.high.abs()
+      totals[column].add(scaled)
+      totals[column] = totals[column].normalized()
+    }
   }
 
   height = F64(rows.height())
-  var entries = List<Entry>(), sizes = List<Entry>()
+  var means = List<(Entry, F64)>()
   for column, total in totals {
     exponent = exponents[column] else continue
+    if sizes[column] == 0.0 { continue }
+
     mean = total.over(height)
-    value = mean.high.ldexp(exponent)
-    if mean.high != 0.0 and value.abs() < F64.smallest_normal() { fail :out_of_range }
-    entries.push(Entry { column, value, remainder: mean.low.ldexp(exponent) })
-    sizes.push(Entry { column, value: (total_sizes[column] / height).ldexp(exponent) })
+    entry = Entry { column, value: mean.high.ldexp(exponent), remainder: mean.low.ldexp(exponent) }
+    if mean.high != 0.0 and entry.value.abs() < F64.smallest_normal() { fail :out_of_range }
+    means.push((entry, (sizes[column] / height).ldexp(exponent)))
   }
 
-  Average { rows, steps, rounded, entries, sizes }
+  means
+}
+
+fn Average.changed_row(self, index: Size) -> List<Entry> {
+  var row = copy @matrix.row(index)
+  for at, entry in @changes.rows.row(index) { row[@changes.slots[at]] = entry }
+  row
 }
 
 // Returns the contrast for one of the rows, or for their average. A difference leaves out the
@@ -89,23 +124,22 @@ fn Average.nonzero_columns(self, contrast: Contrast) -> List<Size> {
   columns
 }
 
-// The contrast's average. If it's 0 but for rounding, it's just 0, so that nothing tests the
-// rounding.
+// The contrast's average. If that's 0 but for rounding it's empty, so the rounding gets no test.
 fn Average.row(self, contrast: Contrast) -> List<Entry> {
   if @nonzero_columns(contrast).is_empty() { [] } else { @contrasted(@entries, contrast) }
 }
 
 // Measures the mean for each of `count` categories, and then the differences. It's none for those
-// whose value would depend on which columns were left out. `matrix` is the one that was solved.
+// whose value would depend on which columns were left out.
 pub fn Solution.measure(
   self,
   average: Average,
   count: Size,
   differences: [Contrast],
-  matrix: Matrix,
 ) -> List<Measure?> fails Unmeasurable {
   means = List.filled_by(count, place => Contrast { place })
-  var determined = @determined(means, Set(), average, matrix)
+  relations = @relations(average)
+  var determined = @determined(means, Set(), relations, average)
 
   // A difference is determined if both of its means are, and isn't if just one is.
   var possible = List<Contrast>(), presumed = Set<Contrast>()
@@ -117,7 +151,7 @@ pub fn Solution.measure(
   }
 
   // A difference leaves out what its means share, so it can show a miss that was lost beside that.
-  determined.add_all(@determined(possible, presumed, average, matrix))
+  determined.add_all(@determined(possible, presumed, relations, average))
   if not determined.has_all(presumed) { fail :unsettled }
 
   (means + differences).map(contrast => {

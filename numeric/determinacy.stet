@@ -12,6 +12,7 @@ const precise_tolerance = tolerance * tolerance
 
 // A sum of columns that comes to 0, up to rounding, in each of the matrix's rows.
 type Relation {
+  dependences: List<Dependence>,
   // Here the implied columns in the sum have positions too, after the kept ones.
   columns: List<Column>,
   weights: List<Precise>,
@@ -27,12 +28,8 @@ type Miss { amount: F64, rounding: F64 }
 
 // Blends the dependences into one relation, with shares so irregular that a row which breaks any of
 // them breaks the blend. That takes a few passes over the matrix, however many there are.
-fn Relation.new(
-  dependences: [Dependence],
-  solution: Solution,
-  matrix: Matrix,
-  rounded: Rounded,
-) -> Relation {
+fn Relation.new(dependences: [Dependence], solution: Solution, average: Average) -> Relation {
+  matrix = average.matrix
   rank = solution.rank()
   var rng = random.new(1), columns = copy solution.columns
   var weights = List.filled(rank, Precise {}), implied = List.filled(columns.size, Column.implied)
@@ -52,10 +49,11 @@ fn Relation.new(
   })
 
   weights.append(shares.map(share => Precise { high: -share.high }))
-  var relation = Relation { columns, weights: weights.map(each => each.normalized()), arithmetic }
+  for edit weight in weights { weight = weight.normalized() }
+  relation = Relation { dependences, columns, weights, arithmetic }
   var amounts = 0.0, roundings = 0.0, worst_row = 0.0
   for index in 0..matrix.height() {
-    miss = relation.miss(matrix.row(index), rounded)
+    miss = relation.miss(matrix.row(index), average.rounded)
     worst_row = max(worst_row, miss.amount)
     amounts += miss.amount.powi(2)
     roundings += miss.rounding.powi(2)
@@ -89,7 +87,7 @@ fn Relation.usual_miss(self, size: F64) -> F64 { min(2.0 * @worst_row, close_eno
 
 // A contrast that's yet to be judged, and the unit_error of its row. One that's presumed to be
 // determined is only screened, since a pass over the records for every pair would be slow.
-type Candidate { contrast: Contrast, unit_error: F64, is_presumed: Bool }
+type Candidate { contrast: Contrast, unit_error: F64, is_presumed: Bool = false }
 
 // Returns whether the contrast keeps the relation, or none if only its records can tell.
 fn Relation.screen(self, average: Average, candidate: Candidate) -> Bool? fails Unmeasurable {
@@ -119,11 +117,11 @@ fn Relation.is_kept_by_records(
   candidate: Candidate,
   solution: Solution,
 ) -> Bool {
-  count = average.rows.height()
+  count = average.matrix.height()
   total = F64(count) * combine(@weights, @columns, average.row(candidate.contrast)).value().abs()
   var excused = 0.0, allowed = F64(count) * 2.0 * candidate.unit_error * @slack
   for index in 0..count {
-    row = average.contrasted(average.rows.row(index), candidate.contrast)
+    row = average.contrasted(average.changed_row(index), candidate.contrast)
     miss = @miss(row, average.rounded)
     allowed += miss.rounding
     if 2.0 * miss.amount <= miss.rounding {
@@ -139,20 +137,16 @@ fn Relation.is_kept_by_records(
   false
 }
 
-// Returns the candidates that keep all of the dependences.
-fn Solution.keeping(
+// Returns the candidates that keep each of the dependences in the blend.
+fn Relation.keepers(
   self,
-  dependences: [Dependence],
-  take candidates: List<Candidate>,
+  candidates: [Candidate],
   average: Average,
-  matrix: Matrix,
+  solution: Solution,
 ) -> List<Candidate> fails Unmeasurable {
-  if dependences.is_empty() or candidates.is_empty() { return candidates }
-
-  relation = Relation(dependences, self, matrix, average.rounded)
   var kept = List<Candidate>(), unsure = List<Candidate>()
   for candidate in candidates {
-    match relation.screen(average, candidate) {
+    match @screen(average, candidate) {
       some(true) => kept.push(candidate)
       some(false) => {}
       none if candidate.is_presumed => kept.push(candidate)
@@ -160,32 +154,45 @@ fn Solution.keeping(
     }
   }
 
-  if dependences.size == 1 {
-    return kept + unsure.filter(each => relation.is_kept_by_records(average, each, self))
+  if @dependences.size == 1 {
+    for candidate in unsure {
+      if @follows_from(kept, candidate, average, solution)
+          or @is_kept_by_records(average, candidate, solution) {
+        kept.push(candidate)
+      }
+    }
+
+    return kept
   }
 
-  // One relation's rounding mustn't excuse a miss in another.
-  half = dependences.size / 2
-  unsure = @keeping(dependences[..half], unsure, average, matrix)
-  kept + @keeping(dependences[half..], unsure, average, matrix)
+  // One dependence's rounding mustn't excuse a miss in another.
+  for half in @dependences.chunks(@dependences.size.ceil_div(2)) {
+    if unsure.is_empty() { break }
+    unsure = Relation(half, solution, average).keepers(unsure, average, solution)
+  }
+
+  kept + unsure
 }
 
-// Returns the contrasts that have the same value in every least-squares solution.
-fn Solution.determined(
+// Whether a mean is off by just what the last one that was kept is, which saves it a pass.
+fn Relation.follows_from(
   self,
-  contrasts: [Contrast],
-  presumed: Set<Contrast>,
+  kept: [Candidate],
+  candidate: Candidate,
   average: Average,
-  matrix: Matrix,
-) -> Set<Contrast> fails Unmeasurable {
-  var candidates = List<Candidate>()
-  for contrast in contrasts {
-    if average.nonzero_columns(contrast).any(column => @columns[column] is :empty) { continue }
-    unit_error = @unit_error_at(average.row(contrast))
-    candidates.push(Candidate { contrast, unit_error, is_presumed: presumed.has(contrast) })
-  }
+  solution: Solution,
+) -> Bool fails Unmeasurable {
+  last = kept.last() else return false
+  if candidate.contrast.less is not none { return false }
 
-  // Relations that no rounded field takes part in are blended apart, so that they stay exact.
+  contrast = Contrast { place: candidate.contrast.place, less: last.contrast.place }
+  unit_error = solution.unit_error_at(average.row(contrast))
+  @screen(average, Candidate { contrast, unit_error }) == true
+}
+
+// Blends all the dependences. Those that no rounded field takes part in are blended apart, so that
+// their relation stays exact.
+fn Solution.relations(self, average: Average) -> List<Relation> {
   var is_rounded = List<Bool>()
   for column, decided in @columns {
     if decided is :kept(_, _) {
@@ -202,6 +209,25 @@ fn Solution.determined(
     if has_rounding { inexact.push(dependence) } else { exact.push(dependence) }
   }
 
-  for group in [exact, inexact] { candidates = @keeping(group, candidates, average, matrix) }
+  groups = [exact, inexact].filter(group => not group.is_empty())
+  groups.map(group => Relation(group, self, average))
+}
+
+// Returns the contrasts that have the same value in every least-squares solution.
+fn Solution.determined(
+  self,
+  contrasts: [Contrast],
+  presumed: Set<Contrast>,
+  relations: [Relation],
+  average: Average,
+) -> Set<Contrast> fails Unmeasurable {
+  var candidates = List<Candidate>()
+  for contrast in contrasts {
+    if average.nonzero_columns(contrast).any(column => @columns[column] is :empty) { continue }
+    unit_error = @unit_error_at(average.row(contrast))
+    candidates.push(Candidate { contrast, unit_error, is_presumed: presumed.has(contrast) })
+  }
+
+  for relation in relations { candidates = relation.keepers(candidates, average, self) }
   Set.of(candidates.map(candidate => candidate.contrast))
 }
