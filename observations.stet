@@ -6,6 +6,23 @@ import ./records { Record, RecordProblem, Row, Value, Variable }
 
 // One field's value in each record. A category is kept as its position among those that were seen.
 type Field { numbers: List<F64> = [], seen: Set<Text> = Set(), positions: List<Size> = [] }
+  claim every position in @positions { position < @seen.size }
+
+fn Field.add_category(edit self, category: Str) {
+  position = @seen.position(category) else {
+    @seen.add(category)
+    @positions.push(@seen.size - 1)
+    return
+  }
+
+  @positions.push(position)
+}
+
+// Returns none if there's no such record.
+fn Field.value(self, index: Size) -> Value? {
+  if @numbers.get(index) is some(x) { return :number(x) }
+  :category(@seen.key_at(try @positions.get(index)))
+}
 
 pub type Observations { size: Size, fields: Map<Text, Field> }
 
@@ -20,10 +37,7 @@ pub fn Observations.add(edit self, values: [Value]) {
     edit field = @fields.value_at(index)
     match value {
       :number(x) => field.numbers.push(x)
-      :category(category) => {
-        field.positions.push(field.seen.position(category) else field.seen.size)
-        if field.positions.last() == field.seen.size { field.seen.add(category) }
-      }
+      :category(category) => field.add_category(category)
       :missing => panic("a usable record misses no value")
     }
   }
@@ -93,9 +107,6 @@ type Observation { all: read Observations, index: Size, settings: read Row }
 Observation is Record {
   fn field(self, name: Str) -> Value? {
     if @settings.values.get(name) is some(value) { return value }
-
-    field = try @all.fields.get(name)
-    if field.seen.is_empty() { return :number(field.numbers[@index]) }
-    :category(field.seen.key_at(field.positions[@index]))
+    (try @all.fields.get(name)).value(@index)
   }
 }

@@ -168,6 +168,8 @@ fn Relation.keepers(
   // One dependence's rounding mustn't excuse a miss in another.
   for half in @dependences.chunks(@dependences.size.ceil_div(2)) {
     if unsure.is_empty() { break }
+
+    // allow(may-not-terminate): Each call has half of the dependences, and one alone makes no call.
     unsure = Relation(half, solution, average).keepers(unsure, average, solution)
   }
 
