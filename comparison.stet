@@ -85,16 +85,11 @@ internal fn compare(
   observations: Observations,
   solution: Solution,
 ) -> Comparison fails ComparisonError {
-  if design.kind_of(field) != :categorical { fail :not_categorical(field) }
+  check_fields(field, fixed, design)
   categories = design.categories(field)
   reference_place = reference.map(name => {
     categories.find(name) else fail ComparisonError.bad_value(:unseen_category(field, name))
   })
-
-  for name, _ in fixed.values {
-    if name == field { fail :compared_and_fixed(name) }
-    if design.kind_of(name) is none { fail :unused_field(name) }
-  }
 
   // The records' own values were all fitted, so a problem can only be with a fixed one.
   var settings = copy fixed
@@ -122,26 +117,58 @@ internal fn compare(
     estimate: estimate(measures[place], noise),
   })
 
-  var differences = List<Difference>()
-  for index, (place, less) in pairs {
+  differences = List.filled_by(pairs.size, index => {
+    (place, less) = pairs[index]
     found = estimate(measures[categories.size + index], noise)
-    differences.push(Difference {
-      category: categories[place],
-      less: categories[less],
-      estimate: found,
-      t_test: t_test(found, solution.residual_df),
-    })
+    Difference(categories[place], categories[less], found, solution.residual_df)
+  })
+
+  Comparison { field, means, differences: with_holm(differences) }
+}
+
+fn check_fields(field: Str, fixed: Row, design: Design) fails ComparisonError {
+  claim if succeeds {
+    design.uses_as(field, :categorical) and every name, _ in fixed.values {
+      name != field and (design.uses_as(name, :numeric) or design.uses_as(name, :categorical))
+    }
   }
 
-  for index, p_value in holm.adjust(differences.map(difference => difference.t_test?.p_value)) {
-    differences[index].holm_p_value = p_value
+  // Each refusal names a field that's at fault.
+  claim if fails error {
+    match error {
+      :not_categorical(name) => name == field
+        and (design.uses_as(field, :numeric) or not design.uses_as(field, :categorical))
+      :compared_and_fixed(name) => name == field and fixed.values.has(name)
+      :unused_field(name) => fixed.values.has(name)
+        and not design.uses_as(name, :numeric)
+        and not design.uses_as(name, :categorical)
+      else => false
+    }
   }
 
-  Comparison { field, means, differences }
+  if design.kind_of(field) != :categorical { fail :not_categorical(field) }
+  for name, _ in fixed.values {
+    if name == field { fail :compared_and_fixed(name) }
+    if design.kind_of(name) is none { fail :unused_field(name) }
+  }
 }
 
 // Returns the places of each difference's categories. The second is taken from the first.
 fn pairs_of(count: Size, reference: Size?) -> List<(Size, Size)> {
+  claim every place: Size, less: Size {
+    result.has((place, less))
+      == (place < count and match reference {
+        some(chosen) => less == chosen and place != chosen
+        none => less < place
+      })
+  }
+
+  // They're in order of the second and then the first, so none is there twice.
+  claim every i in 1..result.size {
+    result[i - 1].1 < result[i].1
+      or (result[i - 1].1 == result[i].1 and result[i - 1].0 < result[i].0)
+  }
+
   var pairs = List<(Size, Size)>()
   if reference is some(less) {
     for place in 0..count {
@@ -149,7 +176,18 @@ fn pairs_of(count: Size, reference: Size?) -> List<(Size, Size)> {
     }
   } else {
     for earlier in 0..count {
-      for later in earlier + 1..count { pairs.push((later, earlier)) }
+      invariant every place: Size, less: Size {
+        pairs.has((place, less)) == (less < place < count and less < earlier)
+      }
+
+      for later in earlier + 1..count {
+        invariant every place: Size, less: Size {
+          pairs.has((place, less))
+            == (less < place < count and (less < earlier or (less == earlier and place < later)))
+        }
+
+        pairs.push((later, earlier))
+      }
     }
   }
 
@@ -178,12 +216,27 @@ fn estimate(determined: Measure?, known: Noise?) -> Estimate? fails ComparisonEr
   Estimate { value, standard_error, interval }
 }
 
-fn t_test(determined: Estimate?, df: Size) -> Significance? fails ComparisonError {
-  found = try determined
-  standard_error = try found.standard_error
-  if standard_error == 0.0 { return none }
+fn Difference.new(category: Str, less: Str, found: Estimate?, df: Size) -> Difference
+    fails ComparisonError {
+  claim if succeeds {
+    (result.t_test is not none) == (found?.standard_error is some(error) and error != 0.0)
+  }
 
-  t = found.value / standard_error
-  if not t.is_finite() { fail :out_of_range }
-  Significance { statistic: t, p_value: t_tails(t, df) }
+  var difference = Difference { category, less, estimate: found, t_test: none }
+  if found is some(known) and known.standard_error is some(error) and error != 0.0 {
+    t = known.value / error
+    if not t.is_finite() { fail :out_of_range }
+    difference.t_test = Significance { statistic: t, p_value: t_tails(t, df) }
+  }
+
+  difference
+}
+
+fn with_holm(differences: [Difference]) -> List<Difference> {
+  claim every each in result { (each.holm_p_value is none) == (each.t_test is none) }
+
+  adjusted = holm.adjust(differences.map(difference => difference.t_test?.p_value))
+  List.filled_by(differences.size, index => {
+    Difference { ..differences[index], holm_p_value: adjusted[index] }
+  })
 }

@@ -148,7 +148,14 @@ pub fn Design.numeric_fields(self, column: Size) -> List<Text> {
 }
 
 // Returns how the terms use a field, or none if they don't.
-pub fn Design.kind_of(self, field: Str) -> Kind? { (try @factor(field)).variable.kind }
+pub fn Design.kind_of(self, field: Str) -> Kind? {
+  claim match result {
+    some(kind) => @uses_as(field, kind)
+    none => not @uses_as(field, :numeric) and not @uses_as(field, :categorical)
+  }
+
+  (try @factor(field)).variable.kind
+}
 
 // Returns a field's categories, in sorted order.
 pub fn Design.categories(self, field: Str) -> List<Text> {
@@ -351,6 +358,14 @@ spec fn Expansion.expands(self, term: Term, categories: Map<Text, Set<Text>>) ->
   @factors.size == term.factors.size and every i, factor in @factors {
     factor.variable == term.factors[i] and every category: Text {
       factor.places.has(category) == was_seen(categories, factor.variable.field, category)
+    }
+  }
+}
+
+pub spec fn Design.uses_as(self, field: Str, kind: Kind) -> Bool {
+  any term in @terms {
+    any factor in term.factors {
+      factor.variable.field == field and factor.variable.kind == kind
     }
   }
 }

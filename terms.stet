@@ -11,6 +11,10 @@ internal fn Term.times(self, other: Term) -> Term { Term { factors: @factors + o
 
 // Whether this term has all of the other's fields, each at least as often.
 internal fn Term.contains(self, other: Term) -> Bool {
+  claim result == every field: Text {
+    @factors.count(each => each.field == field) >= other.factors.count(each => each.field == field)
+  }
+
   other.factors.all(factor => @uses_of(factor.field) >= other.uses_of(factor.field))
 }
 

@@ -2,14 +2,20 @@
 
 // Returns each p-value adjusted among those that are there, in the same order.
 pub fn adjust(p_values: [F64?]) -> List<F64?> {
-  var present = List<(F64, Size)>()
-  for index, p_value in p_values {
-    if p_value is some(p) { present.push((p, index)) }
-  }
+  claim result.size == p_values.size
+  claim every index, p_value in p_values { (result[index] is none) == (p_value is none) }
 
-  var adjusted = List<F64?>.filled(p_values.size, none), largest = 0.0
-  for rank, (p, index) in present.sorted_by(((p, _)) => p) {
-    largest = max(largest, min(F64(present.size - rank) * p, 1.0))
+  var order =
+    List.filled_by(p_values.size, index => index).filter(index => { p_values[index] is not none })
+
+  order.sort_by(index => p_values[index] else 1.0)
+  var adjusted = copy p_values, largest = 0.0
+  for rank, index in order {
+    invariant adjusted.size == p_values.size
+    invariant every i, p_value in p_values { (adjusted[i] is none) == (p_value is none) }
+
+    p = p_values[index] else panic("only those that are there were put in order")
+    largest = max(largest, min(F64(order.size - rank) * p, 1.0))
     adjusted[index] = largest
   }
 
