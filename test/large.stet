@@ -58,7 +58,33 @@ fn try_size(rows: Size, shops: Size) {
   confirm(4700 <= covered <= 4850, "about 95% of the intervals cover their outcome")
 }
 
+// Clerk 0 made one sale, in a shop of its own, so nothing says how it compares with the others.
+fn try_lone_record(rows: Size) {
+  var records = sales(rows, 4)
+  for edit sale in records {
+    sale.clerk += 1
+    sale.shop = 1
+  }
+
+  records[7] = Sale { ..records[7], clerk: 0, shop: 0 }
+  times = [numeric("start"), numeric("end"), numeric("duration")].list()
+  model = linfit.fit(records, "amount", times + [categorical("shop"), categorical("clerk")])
+  comparison = model.compare("clerk")
+  confirm(comparison.means.all(mean => not mean.is_determined()), "undetermined means")
+  confirm(
+    comparison.differences.all(each => each.is_determined() == (each.less != "0")),
+    "determined differences",
+  )
+
+  gap = comparison.differences.first_where(each => each.category == "4" and each.less == "1")
+  confirm(gap?.estimate?.value is some(value) and value.is_near(3.0, 0.02), "a difference")
+
+  tests = model.adjusted_tests().tests
+  confirm(tests.map(term => Int(term.df)) == [0, 0, 0, 0, 7], "adjusted degrees of freedom")
+}
+
 fn main() {
   try_size(1_000_000, 10)
   try_size(20_000, 200)
+  try_lone_record(1_000_000)
 }
