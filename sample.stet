@@ -65,6 +65,9 @@ pub fn survey<R: Record>(records: [R], outcome: Str, terms: [Term]) -> Sample fa
   for position, record in records {
     invariant sample.usable.size
       == records[..position].count(each => is_usable(each, outcome, terms))
+    invariant every done in records[..position] {
+      if is_usable(done, outcome, terms) { has_all_of(sample.categories, done, terms) }
+    }
 
     values = read_values(record, variables) catch problem { fail :bad_record(position, problem) }
     prove is_usable(record, outcome, terms) == not values.has(:missing)
@@ -73,6 +76,7 @@ pub fn survey<R: Record>(records: [R], outcome: Str, terms: [Term]) -> Sample fa
       sample.outcomes.push(y)
       sample.observations.add(values)
       note_categories(edit sample.categories, variables, values)
+      prove has_all_of(sample.categories, record, terms)
     } else {
       sample.skipped.push(position)
     }
