@@ -63,6 +63,7 @@ pub fn survey<R: Record>(records: [R], outcome: Str, terms: [Term]) -> Sample fa
   variables = variables_of(outcome, terms)
   var sample = Sample { observations: Observations(variables) }
   for position, record in records {
+    // These steps say what the loop keeps true. Without them, the proof is slow and unsteady.
     invariant sample.usable.size
       == records[..position].count(each => is_usable(each, outcome, terms))
     invariant every done in records[..position] {

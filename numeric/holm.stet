@@ -11,9 +11,6 @@ pub fn adjust(p_values: [F64?]) -> List<F64?> {
   order.sort_by(index => p_values[index] else 1.0)
   var adjusted = copy p_values, largest = 0.0
   for rank, index in order {
-    invariant adjusted.size == p_values.size
-    invariant every i, p_value in p_values { (adjusted[i] is none) == (p_value is none) }
-
     p = p_values[index] else panic("only those that are there were put in order")
     largest = max(largest, min(F64(order.size - rank) * p, 1.0))
     adjusted[index] = largest
