@@ -91,3 +91,29 @@ test "residuals 23 digits below the outcome agree with their standard deviation"
   expect model.residual_sd is some(sd) and sd > 0.0
   check_residuals(model, [1e12, 1e12, 1e12, 1e12, 999999999998.2])
 }
+
+test "extreme numbers give answers with finite figures, or are refused" (
+  first: Point,
+  rest: List<Point>,
+  fixed_x: Number?,
+) {
+  records = ([first].list() + rest).map(point => point.row())
+  x = numeric("x")
+  g = categorical("g")
+  model = fit(records, "y", [x, g, numeric("z"), interaction(x, g)]) catch :out_of_range { return }
+
+  // A summary panics at a figure that isn't finite.
+  adjusted = model.adjusted_tests().summary() catch problem {
+    expect problem is :out_of_range | :nearly_implied(_)
+    "refused"
+  }
+
+  var fixed = Row([])
+  if fixed_x is some(number) { fixed.values["x"] = :number(number.value()) }
+  compared = model.compare("g", fixed: fixed).summary() catch problem {
+    expect problem is :out_of_range | :unsettled("g")
+    "refused"
+  }
+
+  expect not adjusted.is_empty() and not compared.is_empty()
+}
