@@ -1,7 +1,13 @@
 # Notes
 
 ## Open questions about the spec
-None. The owner settled the earlier ones as the package behaves, and their rules are below.
+- **How nearly must the records determine a mean or difference?** Here whole numbers are exact, and
+  other fields may be off by 2e-14, as given below. So doses of 0.1 and 0.3 average to a category's
+  only dose of 0.2. But beside squares of fractional Unix times, a real miss can be that small.
+- **Should `compare` refuse a fit that itself depends on the order of the terms?** Here it answers
+  from the fit as it is. So if Unix time in hours comes first and makes the square of the seconds
+  redundant, the means leave that square out, though rule 8 asks that order not matter. Adjusted
+  tests refit, so they notice and refuse.
 
 ## Rules that must always hold
 1. Every expanded column appears once, either with a coefficient or marked redundant.
@@ -63,3 +69,11 @@ None. The owner settled the earlier ones as the package behaves, and their rules
 - In both answers, an exact fit has no F, t or p, and with no residual degrees of freedom there are
   no standard errors or intervals. A difference whose standard error is 0 has no t or p. An answer
   that floats can't hold or settle is refused.
+- Adjusted tests are refused as nearly implied if a term's own fit would be, or if another order of
+  the terms would keep a different number of columns.
+- In deciding what's determined, a field is exact if its values, and any fixed one, are all whole
+  and at most 2^53. Another may be off by 2e-14 of each value. A record that keeps a relation can't
+  excuse one that breaks it. A miss 28 digits below the other columns in a mean isn't seen, and if
+  a difference then shows it, the comparison is refused as unsettled.
+- A difference that's 0 but for rounding in the fields, as over values of 0.1, 0.2 and -0.3, is just
+  0, with a standard error of 0.

@@ -3,7 +3,8 @@
 Fits linear models from numeric, categorical and interaction terms over your own records. It expands
 categories into indicator columns, drops the columns that earlier ones imply, and solves by QR
 factoring. You get labeled coefficients, a test for each term, prediction intervals and the most
-influential records.
+influential records. A fitted model can also test each term given the others, and compare a field's
+categories with other things equal.
 
 ## Using it
 
@@ -42,6 +43,9 @@ fn main() {
   model = linfit.fit(houses, "price", [size, region, interaction(size, region)])
   Console.print(model.summary())
 
+  Console.print(model.adjusted_tests().summary())
+  Console.print(model.compare("region", fixed: linfit.Row([("size", :number(100.0))])).summary())
+
   prediction = model.predict(House { price: none, size: 100.0, region: "south" })
   if prediction.interval is some(range) {
     Console.print("from {range.low.to_fixed(0)} to {range.high.to_fixed(0)}")
@@ -57,6 +61,8 @@ demo/main.stet is a longer example, which reads CSV. Build it with
 |-|-|
 | `columns`, `column(label)` | The intercept and each expanded column, such as `size:region[north]`. Each has an estimate, a standard error and a t test, or else `is_redundant()`. |
 | `tests` | For each term, an F test of what it explains beyond the terms before it. |
+| `adjusted_tests()` | In `tests`, an F test of what each term adds to all the terms that don't contain it. It has a `summary()`. |
+| `compare(field, level = 0.95, reference, fixed)` | In `means`, each category's count and adjusted mean. In `differences`, each pair's difference with its t test and Holm's p, or just those from a `reference` category. `fixed` is a `Row` of values for other fields. It has a `summary()`. |
 | `predict(record, level = 0.95)` | A value, an `interval` for one new record, and a `mean_interval` for the mean of such records. |
 | `influences`, `most_influential(count)` | Each record's position, residual, leverage, standardized residual and Cook's distance. |
 | `usable_rows`, `skipped` | How many records were used, and the positions of those that had a missing value. |
@@ -66,20 +72,26 @@ demo/main.stet is a longer example, which reads CSV. Build it with
 ## Reading the results
 
 - **The order of terms matters.** The intercept is first, and of columns that imply each other, the
-  earlier survives. Put main effects before their interactions.
+  earlier survives. Put main effects before their interactions. The order doesn't matter to
+  `adjusted_tests` or `compare`.
 - **The last category in sorted order is the baseline.** Every category gets a column, so the last
   is normally redundant, and the others are measured from it. R's `lm` measures from the first.
 - **`predict` doesn't guess.** It fails with `:unseen_category("region", "west")` for a new
   category. It fails with `:not_estimable(column)` if the answer would depend on a redundant column,
   as for a combination that an interaction never saw.
+- **Nor does `compare`.** An adjusted mean is the average fitted outcome of all the usable records,
+  with the field set to that category. If least-squares solutions differ on a mean or a difference,
+  its `estimate` is none, even where one record in a million is the cause. Fixing other fields may
+  avoid that. If a field is in the model in two units, fix it in both.
 - **A figure that doesn't exist is none.** An exact fit has no tests, and with no residual degrees
   of freedom there are no standard errors or intervals either.
 - **Measure a time from its start before you square it.** Coefficients, residuals and `residual_sd`
-  stay accurate when columns nearly cancel, but standard errors, tests and leverages lose the digits
-  that cancel. For an hour of Unix times and their squares, as few as two digits may be left. Where
-  floats can't tell a column from the earlier ones at all, `fit` fails with
-  `:nearly_implied(column)`. That happens to the square of Unix times over less than half an hour or
-  so, to their cube over a few days, and to a later column that closely follows such a curve.
+  stay accurate when columns nearly cancel, and so do adjusted tests, means and differences. But
+  standard errors, the other tests and leverages lose the digits that cancel. For an hour of Unix
+  times and their squares, as few as two digits may be left. Where floats can't tell a column from
+  the earlier ones at all, `fit` fails with `:nearly_implied(column)`. That happens to the square of
+  Unix times over less than half an hour or so, to their cube over a few days, and to a later column
+  that closely follows such a curve.
 - Tests and intervals assume independent, normal noise with a constant variance.
 
 Time grows as rows × columns², and memory as rows × terms + columns². A combination that never
@@ -87,6 +99,11 @@ occurs costs only its label. A million rows with 34 occupied columns take about 
 rows with 2,000 take about 20 seconds. With products of Unix times it can take four times as long,
 since each redundant column is checked against the rows. There's no limit unless you pass
 `max_columns` to `fit`, so do that if a field might turn out to hold ids.
+
+A model keeps its usable records' values, at 8 bytes each, for the two questions. Adjusted tests
+take up to one fit's time for each term. A comparison takes a few passes over the rows: on 300,000
+records and 500 columns, 0.3 seconds beside a fit's 20. It can take 10 if a field and its rounded
+copy each have an interaction with 50 categories, and both are fixed. slow/speed.stet times them.
 
 ## What's proved
 
@@ -112,6 +129,14 @@ The proofs are about which columns, rows and refusals there are. None is about t
   and `:not_estimable` names a redundant column. A sound record with known categories is predicted,
   unless the arithmetic finds it out of range or finds that it breaks a relation between columns.
   Those two findings are only tested.
+- **Adjusted tests.** One term is found to contain another just if it has all the other's fields,
+  each at least as often. The tests that are built on that are only tested.
+- **Comparisons.** The pairs of places in the sorted categories are each later with each earlier, or
+  each other with the reference, once each and in order. A difference has a t test just if it has a
+  standard error that isn't 0, and Holm's p just if it has a t test. A comparison goes ahead only if
+  a term uses the field as a category, and each fixed field is another one that a term uses. A
+  refusal for one of those names a field at fault. Refusing a reference or a fixed value, giving each
+  pair its names and figures, and finding what's determined are only tested.
 
 No proof says that `fit` accepts good records, or that a call can't panic. Indexes that aren't
 proved are checked at run time. The claims are proved for the record types in this repository, and
@@ -125,6 +150,11 @@ All the arithmetic is only tested.
   which columns are redundant, whether a fit is exact, coefficients, residuals, `residual_sd`,
   `r_squared`, standard errors, sums of squares, leverages, fitted values, `:not_estimable` and
   `:nearly_implied`.
+- Against exact arithmetic, on the same data: adjusted tests, means, differences, their standard
+  errors, and which are determined.
+- Against the same records reordered, renamed, in other units and with rounded copies: adjusted
+  tests, means and differences.
+- On up to a million records, of which one decides: which means and differences are determined.
 - Against the same readings timed from 0: which columns are redundant in Unix time.
 - On up to 40,000 records with a known relation: that `predict` holds a new record to it.
 - Against a slow, plain version, on small random data: labels, coefficients, tests, Cook's
