@@ -131,12 +131,12 @@ The proofs are about which columns, rows and refusals there are. None is about t
   Those two findings are only tested.
 - **Adjusted tests.** One term is found to contain another just if it has all the other's fields,
   each at least as often. The tests that are built on that are only tested.
-- **Comparisons.** The pairs of places in the sorted categories are each later with each earlier, or
-  each other with the reference, once each and in order. A difference has a t test just if it has a
-  standard error that isn't 0, and Holm's p just if it has a t test. A comparison goes ahead only if
-  a term uses the field as a category, and each fixed field is another one that a term uses. A
-  refusal for one of those names a field at fault. Refusing a reference or a fixed value, giving each
-  pair its names and figures, and finding what's determined are only tested.
+- **Comparisons.** These are proved of the steps that `compare` takes. It pairs each later category
+  with each earlier one, or each other with the reference, once each and in order. A difference has
+  a t test just if it has a standard error that isn't 0, and Holm's p just if it has a t test. The
+  fields pass their check only if a term uses the compared one as a category, and each fixed one is
+  another that a term uses, and else the refusal names one at fault. Putting those steps together,
+  refusing a reference or a fixed value, and finding what's determined are only tested.
 
 No proof says that `fit` accepts good records, or that a call can't panic. Indexes that aren't
 proved are checked at run time. The claims are proved for the record types in this repository, and
