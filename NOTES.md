@@ -1,27 +1,27 @@
 # Notes
 
 ## Open questions about the spec
-- **How nearly must the records determine a mean or difference?** Here whole numbers are exact, and
-  other fields may be off by 2e-14, as given below. So doses of 0.1 and 0.3 average to a category's
-  only dose of 0.2. But beside squares of fractional Unix times, a real miss can be that small.
-- **Should `compare` refuse a fit that itself depends on the order of the terms?** Here it answers
-  from the fit as it is. So if Unix time in hours comes first and makes the square of the seconds
-  redundant, the means leave that square out, though rule 8 asks that order not matter. Adjusted
-  tests refit, so they notice and refuse.
+- **Is a category that's already named `(other)` listed as rare?** Here it is just if it's rare
+  itself, as any category would be. The ticket shows only one that isn't. No figure depends on this.
 
 ## Rules that must always hold
 1. Every expanded column appears once, either with a coefficient or marked redundant.
 2. A column is redundant only if earlier columns imply it, so the earlier column always survives.
 3. Residual degrees of freedom equal usable rows minus kept columns.
-4. Predicting for a category never seen in fitting is refused by name.
+4. Predicting for a category never seen in fitting is refused by name. It's never taken for a rare
+   one. `(other)` counts as seen just in a field that had it or had a rare category.
 5. The coefficients are the least-squares ones, whatever units the fields are in.
 6. A figure that the records can't determine is refused or absent. It's never a NaN or a guess.
 7. `residual_sd` and `r_squared` agree with the residuals that the model reports, and a fit is
    called exact only if they're negligible, as given below.
 8. Reordering the terms or the records changes no adjusted test, mean or difference beyond rounding.
-   Nor does renaming categories, except for order and sign.
+   Nor does renaming categories, except for order and sign, unless a new name moves one into or out
+   of a pooled `(other)`.
 9. A mean or difference has figures just when the records determine it, however few records decide
    that. It's determined if every least-squares solution gives it the same value.
+10. A pooled model's figures are those from renaming the rare categories `(other)` by hand, and
+    fitting with no minimum.
+11. With no minimum count, or one of 0 or 1, nothing is pooled and no answer changes.
 
 ## Other rules that a user would notice
 - Every model has an intercept.
@@ -42,6 +42,15 @@
   at most 1e-12 of the outcome's variation about its mean.
 - Categories are compared and sorted byte by byte, so "North" isn't "north", and "10" is before "9".
   An empty text is a category. A category that only skipped records have gets no column.
+- A category is rare if some usable records have it, but fewer than the minimum count. Each field is
+  counted by itself, also in an interaction.
+- A field's rare categories become one named `(other)`, even if only one is rare, together with any
+  that already has that name. It's sorted and labeled like any other, however few records it has.
+  The limit on columns applies after pooling.
+- A rare category stands for `(other)` in a predicted record, as a reference and as a fixed value.
+  The answer calls it `(other)`.
+- A model lists a field's rare categories in sorted order. The list is empty for a field that no
+  term uses as a category.
 - A number in a categorical field, a category in a numeric one, and a field that a record doesn't
   have are refused, even in a record that would be skipped.
 - An interaction has a column for every combination of its categories, and its last field varies
@@ -75,5 +84,7 @@
   and at most 2^53. Another may be off by 2e-14 of each value. A record that keeps a relation can't
   excuse one that breaks it. A miss 28 digits below the other columns in a mean isn't seen, and if
   a difference then shows it, the comparison is refused as unsettled.
+- A comparison answers from the fit as it is. So where the order of the terms decides how many
+  columns the fit keeps, it can change a mean or difference. That's a settled exception to rule 8.
 - A difference that's 0 but for rounding in the fields, as over values of 0.1, 0.2 and -0.3, is just
   0, with a standard error of 0.
