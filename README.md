@@ -73,7 +73,7 @@ demo/main.stet is a longer example, which reads CSV. Build it with
 
 - **The order of terms matters.** The intercept is first, and of columns that imply each other, the
   earlier survives. Put main effects before their interactions. The order doesn't matter to
-  `adjusted_tests` or `compare`.
+  `adjusted_tests` or `compare`, but for the limit below.
 - **The last category in sorted order is the baseline.** Every category gets a column, so the last
   is normally redundant, and the others are measured from it. R's `lm` measures from the first.
 - **`predict` doesn't guess.** It fails with `:unseen_category("region", "west")` for a new
@@ -83,6 +83,13 @@ demo/main.stet is a longer example, which reads CSV. Build it with
   with the field set to that category. If least-squares solutions differ on a mean or a difference,
   its `estimate` is none, even where one record in a million is the cause. Fixing other fields may
   avoid that. If a field is in the model in two units, fix it in both.
+- **What's determined is decided to a tolerance.** A field of whole numbers up to 2^53 is exact, and
+  any other may be off by 2e-14 of each value. So doses of 0.1 and 0.3 average to a category's only
+  dose of 0.2. But beside squares of fractional Unix times, a real miss can be that small, and then
+  an undetermined mean or difference gets figures.
+- **A comparison answers from the fit as it is,** even one that depends on the order of the terms.
+  If Unix time in hours comes first and makes the square of the seconds redundant, the means leave
+  that square out. Adjusted tests refit, so they notice and fail with `:nearly_implied`.
 - **A figure that doesn't exist is none.** An exact fit has no tests, and with no residual degrees
   of freedom there are no standard errors or intervals either.
 - **Measure a time from its start before you square it.** Coefficients, residuals and `residual_sd`
