@@ -6,9 +6,9 @@ import ./linfit { Interval, Level }
 import ./numeric/distributions { t_critical, t_tails }
 import ./numeric/holm
 import ./numeric/least_squares { Average, Contrast, Measure, Solution }
-import ./observations { Observations }
 import ./records { RecordProblem, Row }
 import ./report
+import ./sample { Sample }
 
 pub type ComparisonError =
   // No term uses the compared field as a category.
@@ -82,7 +82,7 @@ internal fn compare(
   reference: Str?,
   fixed: Row,
   design: Design,
-  observations: Observations,
+  sample: Sample,
   solution: Solution,
 ) -> Comparison fails ComparisonError {
   check_fields(field, fixed, design)
@@ -94,6 +94,7 @@ internal fn compare(
   // The records' own values were all fitted, so a problem can only be with a fixed one.
   var settings = copy fixed
   settings.values[field] = :category(categories[0])
+  observations = sample.observations
   changes = observations.changes(design, settings) catch problem { fail :bad_value(problem) }
 
   pairs = pairs_of(categories.size, reference_place)
@@ -110,7 +111,7 @@ internal fn compare(
   }
 
   noise = Noise.of(solution, level)
-  counts = observations.counts(field)
+  counts = sample.categories.counts(field)
   means = List.filled_by(categories.size, place => AdjustedMean {
     category: categories[place],
     count: counts[categories[place]],

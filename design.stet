@@ -1,5 +1,6 @@
 // Expands terms into labeled columns, and turns a record into a row of those columns.
 
+import ./categories { Categories, was_seen }
 import ./numeric/least_squares { Entry }
 import ./numeric/precise { Precise }
 import ./records {
@@ -30,7 +31,7 @@ pub type Design { pub readonly terms: List<Expansion>, pub readonly labels: List
 
 // `categories` has the values that were seen for each categorical field. Returns none if there
 // would be more than max_columns, which is found before any label is made.
-pub fn Design.new(terms: [Term], categories: Map<Text, Set<Text>>, max_columns: Size) -> Design? {
+pub fn Design.new(terms: [Term], categories: Categories, max_columns: Size) -> Design? {
   claim if result is some(design) {
     design.expands(terms, categories) and design.labels.size <= max_columns
   }
@@ -39,7 +40,8 @@ pub fn Design.new(terms: [Term], categories: Map<Text, Set<Text>>, max_columns: 
     every term in terms {
       every variable in term.factors {
         every category: Text {
-          design.knows(variable.field, category) == was_seen(categories, variable.field, category)
+          design.knows(variable.field, category)
+            == was_seen(categories.tally, variable.field, category)
         }
       }
     }
@@ -77,24 +79,24 @@ pub fn Design.new(terms: [Term], categories: Map<Text, Set<Text>>, max_columns: 
   Design { terms: expansions, labels }
 }
 
-fn Factor.new(variable: Variable, categories: Map<Text, Set<Text>>) -> Factor {
+fn Factor.new(variable: Variable, categories: Categories) -> Factor {
   claim result.variable == variable
   claim every category: Text {
-    result.places.has(category) == was_seen(categories, variable.field, category)
+    result.places.has(category) == was_seen(categories.tally, variable.field, category)
   }
 
-  var places = Map<Text, Size>()
-  if categories.get(variable.field) is some(seen) {
-    in_order = seen.keys().sorted()
-    proof permutation_distinct(seen.keys(), in_order, category => category)
-    for place, category in in_order {
-      invariant places.size == place
-      invariant every i, entry in places.entry_list() {
-        entry.key == in_order[i] and entry.value == i
-      }
+  counts = categories.counts(variable.field)
+  in_order = counts.keys().sorted()
+  proof permutation_distinct(counts.keys(), in_order, category => category)
 
-      places[category] = place
+  var places = Map<Text, Size>()
+  for place, category in in_order {
+    invariant places.size == place
+    invariant every i, entry in places.entry_list() {
+      entry.key == in_order[i] and entry.value == i
     }
+
+    places[category] = place
   }
 
   Factor { variable, places }
@@ -345,19 +347,15 @@ pub spec fn end_of(terms: [Expansion], count: Int) -> Int {
   if 0 < count <= terms.size { terms[count - 1].end() } else { 1 }
 }
 
-pub spec fn was_seen(categories: Map<Text, Set<Text>>, field: Str, category: Str) -> Bool {
-  categories.get(field) is some(seen) and seen.has(category)
-}
-
 // Whether there's an expansion for each term, in order, with just these categories.
-pub spec fn Design.expands(self, terms: [Term], categories: Map<Text, Set<Text>>) -> Bool {
+pub spec fn Design.expands(self, terms: [Term], categories: Categories) -> Bool {
   @terms.size == terms.size and every i, term in terms { @terms[i].expands(term, categories) }
 }
 
-spec fn Expansion.expands(self, term: Term, categories: Map<Text, Set<Text>>) -> Bool {
+spec fn Expansion.expands(self, term: Term, categories: Categories) -> Bool {
   @factors.size == term.factors.size and every i, factor in @factors {
     factor.variable == term.factors[i] and every category: Text {
-      factor.places.has(category) == was_seen(categories, factor.variable.field, category)
+      factor.places.has(category) == was_seen(categories.tally, factor.variable.field, category)
     }
   }
 }

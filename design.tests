@@ -1,11 +1,12 @@
+import ./categories { Tally }
 import ./records { Row, Value }
 import ./linfit { categorical, interaction, numeric }
 
 fn design_of(terms: [Term], max_columns: Size = 100) -> Design? {
-  var categories = Map<Text, Set<Text>>()
-  categories["region"] = Set.of(["south", "north"].map(name => "{name}"))
-  categories["style"] = Set.of(["villa", "flat", "house"].map(name => "{name}"))
-  Design.new(terms, categories, max_columns)
+  var tally: Tally = Map()
+  tally["region"] = Map.of_pairs([("south", 3), ("north", 3)])
+  tally["style"] = Map.of_pairs([("villa", 1), ("flat", 3), ("house", 2)])
+  Design.new(terms, Categories { tally }, max_columns)
 }
 
 fn full_design() -> Design {

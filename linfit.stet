@@ -138,7 +138,7 @@ pub fn Model.compare(
   reference: Str? = none,
   fixed: Row = Row([]),
 ) -> Comparison fails ComparisonError {
-  comparison.compare(field, level, reference, fixed, @design, @sample.observations, @solution)
+  comparison.compare(field, level, reference, fixed, @design, @sample, @solution)
 }
 
 // Whether every term that uses the field has columns for this category.

@@ -43,14 +43,6 @@ pub fn Observations.add(edit self, values: [Value]) {
   }
 }
 
-// Returns the number of records with each of a field's categories.
-pub fn Observations.counts(self, name: Str) -> Map<Text, Int> {
-  field = @fields[name]
-  var counts = Map<Text, Int>()
-  for position in field.positions { counts.increment(field.seen.key_at(position)) }
-  counts
-}
-
 // Returns a row for each record. The design's terms have to be among those that were fitted.
 pub fn Observations.matrix(self, design: Design) -> Matrix {
   row_size = design.terms.size + 1

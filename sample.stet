@@ -1,6 +1,6 @@
 // Finds which records a model can use, and the categories that they have.
 
-import ./design { was_seen }
+import ./categories { Categories, Tally, was_seen }
 import ./linfit { FitError }
 import ./observations { Observations }
 import ./records { Record, RecordProblem, Value, Variable, has_category, read_value }
@@ -14,15 +14,11 @@ pub spec fn is_usable(record: any Record, outcome: Str, terms: [Term]) -> Bool {
 }
 
 // Whether each category that the record has in a term's field is among these.
-pub spec fn has_all_of(
-  categories: Map<Text, Set<Text>>,
-  record: any Record,
-  terms: [Term],
-) -> Bool {
+pub spec fn has_all_of(tally: Tally, record: any Record, terms: [Term]) -> Bool {
   every term in terms {
     every variable in term.factors {
       if record.field(variable.field) is some(:category(held)) {
-        was_seen(categories, variable.field, held)
+        was_seen(tally, variable.field, held)
       }
     }
   }
@@ -30,10 +26,10 @@ pub spec fn has_all_of(
 
 // The positions of the records that can and can't be used, and what the usable ones hold.
 pub data Sample {
-  usable: List<Size> = [],
-  skipped: List<Size> = [],
-  outcomes: List<F64> = [],
-  categories: Map<Text, Set<Text>> = Map(),
+  usable: List<Size>,
+  skipped: List<Size>,
+  outcomes: List<F64>,
+  categories: Categories,
   observations: Observations,
 }
 
@@ -46,7 +42,7 @@ pub fn survey<R: Record>(records: [R], outcome: Str, terms: [Term]) -> Sample fa
   claim if succeeds { result.outcomes.size == result.usable.size }
   claim if succeeds {
     every field: Text, category: Text {
-      if was_seen(result.categories, field, category) {
+      if was_seen(result.categories.tally, field, category) {
         any record in records {
           is_usable(record, outcome, terms) and has_category(record, field, category)
         }
@@ -56,54 +52,54 @@ pub fn survey<R: Record>(records: [R], outcome: Str, terms: [Term]) -> Sample fa
 
   claim if succeeds {
     every record in records {
-      if is_usable(record, outcome, terms) { has_all_of(result.categories, record, terms) }
+      if is_usable(record, outcome, terms) { has_all_of(result.categories.tally, record, terms) }
     }
   }
 
   variables = variables_of(outcome, terms)
-  var sample = Sample { observations: Observations(variables) }
+  var usable = List<Size>(), skipped = List<Size>(), outcomes = List<F64>()
+  var tally: Tally = Map(), observations = Observations(variables)
   for position, record in records {
     // These steps say what the loop keeps true. Without them, the proof is slow and unsteady.
-    invariant sample.usable.size
-      == records[..position].count(each => is_usable(each, outcome, terms))
+    invariant usable.size == records[..position].count(each => is_usable(each, outcome, terms))
     invariant every done in records[..position] {
-      if is_usable(done, outcome, terms) { has_all_of(sample.categories, done, terms) }
+      if is_usable(done, outcome, terms) { has_all_of(tally, done, terms) }
     }
 
     values = read_values(record, variables) catch problem { fail :bad_record(position, problem) }
     prove is_usable(record, outcome, terms) == not values.has(:missing)
     if values[0] is :number(y) and not values.has(:missing) {
-      sample.usable.push(position)
-      sample.outcomes.push(y)
-      sample.observations.add(values)
-      note_categories(edit sample.categories, variables, values)
-      prove has_all_of(sample.categories, record, terms)
+      usable.push(position)
+      outcomes.push(y)
+      observations.add(values)
+      note_categories(edit tally, variables, values)
+      prove has_all_of(tally, record, terms)
     } else {
-      sample.skipped.push(position)
+      skipped.push(position)
     }
   }
 
-  sample
+  Sample { usable, skipped, outcomes, categories: Categories { tally }, observations }
 }
 
-fn note_categories(edit categories: Map<Text, Set<Text>>, variables: [Variable], values: [Value]) {
+fn note_categories(edit tally: Tally, variables: [Variable], values: [Value]) {
   require values.size == variables.size
   claim every field: Text, category: Text {
-    was_seen(categories, field, category)
-      == (was_seen(old categories, field, category)
+    was_seen(tally, field, category)
+      == (was_seen(old tally, field, category)
         or any i, value in values { variables[i].field == field and value == :category(category) })
   }
 
   for index, value in values {
     invariant every field: Text, category: Text {
-      was_seen(categories, field, category)
-        == (was_seen(old categories, field, category) or any i in 0..index {
+      was_seen(tally, field, category)
+        == (was_seen(old tally, field, category) or any i in 0..index {
           variables[i].field == field and values[i] == :category(category)
         })
     }
 
     :category(category) = value else continue
-    categories.get_or_insert(variables[index].field, Set()).add(category)
+    tally.get_or_insert(variables[index].field, Map()).increment(category)
   }
 }
 
