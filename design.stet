@@ -1,6 +1,6 @@
 // Expands terms into labeled columns, and turns a record into a row of those columns.
 
-import ./categories { Categories, was_seen }
+import ./categories { Categories }
 import ./numeric/least_squares { Entry }
 import ./numeric/precise { Precise }
 import ./records {
@@ -11,7 +11,11 @@ import ./terms { Term }
 pub const intercept_label = "(intercept)"
 
 // A variable, and the place of each of its categories in sorted order. A numeric one has none.
-type Factor { variable: Variable, places: Map<Text, Size> }
+// The places are for the categories that are left after pooling.
+type Factor { variable: Variable, places: Map<Text, Size>, categories: Frozen<Categories> }
+  claim every name: Text {
+    @places.has(name) == @categories.has_after_pooling(@variable.field, name)
+  }
   claim every place, entry in @places.entry_list() { entry.value == place }
 
 // A term's columns are first_column..first_column + width. Its last factor varies fastest.
@@ -31,7 +35,7 @@ pub type Design { pub readonly terms: List<Expansion>, pub readonly labels: List
 
 // `categories` has the values that were seen for each categorical field. Returns none if there
 // would be more than max_columns, which is found before any label is made.
-pub fn Design.new(terms: [Term], categories: Categories, max_columns: Size) -> Design? {
+pub fn Design.new(terms: [Term], categories: Frozen<Categories>, max_columns: Size) -> Design? {
   claim if result is some(design) {
     design.expands(terms, categories) and design.labels.size <= max_columns
   }
@@ -40,8 +44,7 @@ pub fn Design.new(terms: [Term], categories: Categories, max_columns: Size) -> D
     every term in terms {
       every variable in term.factors {
         every category: Text {
-          design.knows(variable.field, category)
-            == was_seen(categories.tally, variable.field, category)
+          design.knows(variable.field, category) == categories.knows(variable.field, category)
         }
       }
     }
@@ -79,11 +82,8 @@ pub fn Design.new(terms: [Term], categories: Categories, max_columns: Size) -> D
   Design { terms: expansions, labels }
 }
 
-fn Factor.new(variable: Variable, categories: Categories) -> Factor {
-  claim result.variable == variable
-  claim every category: Text {
-    result.places.has(category) == was_seen(categories.tally, variable.field, category)
-  }
+fn Factor.new(variable: Variable, categories: Frozen<Categories>) -> Factor {
+  claim result.variable == variable and identical(result.categories, categories)
 
   counts = categories.counts(variable.field)
   in_order = counts.keys().sorted()
@@ -99,7 +99,20 @@ fn Factor.new(variable: Variable, categories: Categories) -> Factor {
     places[category] = place
   }
 
-  Factor { variable, places }
+  Factor { variable, places, categories }
+}
+
+// Returns the place of the category that this one stands for, or none if it isn't known.
+fn Factor.place(self, category: Str) -> Size? {
+  claim result == @places.get(@pooled_name(category))
+
+  // Most categories stand for themselves, and need only this lookup.
+  if @places.get(category) is some(place) { return place }
+  try @places.get(@pooled_name(category))
+}
+
+fn Factor.pooled_name(self, category: Str) -> Str {
+  @categories.pooled_name(@variable.field, category)
 }
 
 fn Factor.width(self) -> Size {
@@ -257,7 +270,7 @@ pub fn Expansion.entry(self, record: any Record) -> Entry fails RecordProblem {
     match read_value(record, factor.variable) {
       :number(x) => product = multiply(product, x) else fail :product_out_of_range(@name)
       :category(category) => {
-        place = factor.places.get(category) else fail :unseen_category(field, category)
+        place = factor.place(category) else fail :unseen_category(field, category)
         offset = offset * factor.places.size + place
       }
       :missing => fail :missing(field)
@@ -290,12 +303,12 @@ spec fn Factor.choices(self) -> Int {
   if @variable.kind == :categorical { @places.size } else { 1 }
 }
 
-// The label that a record's own categories spell, such as "size:region[north]".
+// The label that a record's own categories spell after pooling, such as "size:region[north]".
 spec fn label_for(record: any Record, factors: [Factor]) -> [u8] {
   last = factors.last() else return []
   field = last.variable.field
   own = if record.field(field) is some(:category(held)) {
-    bracketed(field, held)
+    bracketed(field, last.pooled_name(held))
   } else {
     field.bytes
   }
@@ -348,15 +361,13 @@ pub spec fn end_of(terms: [Expansion], count: Int) -> Int {
 }
 
 // Whether there's an expansion for each term, in order, with just these categories.
-pub spec fn Design.expands(self, terms: [Term], categories: Categories) -> Bool {
+pub spec fn Design.expands(self, terms: [Term], categories: Frozen<Categories>) -> Bool {
   @terms.size == terms.size and every i, term in terms { @terms[i].expands(term, categories) }
 }
 
-spec fn Expansion.expands(self, term: Term, categories: Categories) -> Bool {
+spec fn Expansion.expands(self, term: Term, categories: Frozen<Categories>) -> Bool {
   @factors.size == term.factors.size and every i, factor in @factors {
-    factor.variable == term.factors[i] and every category: Text {
-      factor.places.has(category) == was_seen(categories.tally, factor.variable.field, category)
-    }
+    factor.variable == term.factors[i] and identical(factor.categories, categories)
   }
 }
 
@@ -368,14 +379,14 @@ pub spec fn Design.uses_as(self, field: Str, kind: Kind) -> Bool {
   }
 }
 
-// Whether every term that uses the field has columns for this category.
+// Whether every term that uses the field has columns for what this category stands for.
 pub spec fn Design.knows(self, field: Str, category: Str) -> Bool {
   every term in @terms { term.knows(field, category) }
 }
 
 spec fn Expansion.knows(self, field: Str, category: Str) -> Bool {
   every factor in @factors {
-    if factor.variable.field == field { factor.places.has(category) }
+    if factor.variable.field == field { factor.places.has(factor.pooled_name(category)) }
   }
 }
 

@@ -6,7 +6,7 @@ fn design_of(terms: [Term], max_columns: Size = 100) -> Design? {
   var tally: Tally = Map()
   tally["region"] = Map.of_pairs([("south", 3), ("north", 3)])
   tally["style"] = Map.of_pairs([("villa", 1), ("flat", 3), ("house", 2)])
-  Design.new(terms, Categories { tally }, max_columns)
+  Design.new(terms, Frozen.of(Categories { tally, min_count: 1 }), max_columns)
 }
 
 fn full_design() -> Design {

@@ -7,6 +7,7 @@
 pub module
 
 import ./adjusted
+import ./categories { other }
 import ./comparison
 import ./design { Design }
 import ./inference { count_own_columns }
@@ -110,6 +111,9 @@ pub fn Model.column(self, label: Str) -> Column? {
   try @columns.first_where(column => column.label == label)
 }
 
+// Returns the field's categories that were pooled into "(other)" as rare, in sorted order.
+pub fn Model.pooled(self, field: Str) -> List<Text> { @sample.categories.rare(field) }
+
 // The columns, the tests of terms and the totals, as tables for a person to read.
 pub fn Model.summary(self) -> Text { report.summary(self) }
 
@@ -141,7 +145,7 @@ pub fn Model.compare(
   comparison.compare(field, level, reference, fixed, @design, @sample, @solution)
 }
 
-// Whether every term that uses the field has columns for this category.
+// Whether every term that uses the field has columns for what this category stands for.
 pub spec fn Model.knows(self, field: Str, category: Str) -> Bool { @design.knows(field, category) }
 
 // The probability that an interval covers what it's meant to.
@@ -233,11 +237,14 @@ fn interval_around(value: F64, margin: F64) -> Interval fails RecordProblem {
 
 // Explains the field named `outcome` by an intercept and the terms. Memory grows with the square
 // of the number of columns, so set max_columns if you don't control how many categories there are.
+// A field's categories that fewer than min_count usable records have are pooled into one, named
+// "(other)", before the columns are counted.
 pub fn fit<R: Record>(
   records: [R],
   outcome: Str,
   terms: [Term],
   max_columns: Size = 1 << 56,
+  min_count: Size = 1,
 ) -> Model fails FitError {
   claim if succeeds {
     result.usable_rows == records.count(record => is_usable(record, outcome, terms))
@@ -246,25 +253,28 @@ pub fn fit<R: Record>(
 
   // Each term is expanded, in order, over the categories that the usable records have.
   claim if succeeds {
-    result.design.expands(terms, survey(records, outcome, terms).categories)
+    result.design.expands(terms, survey(records, outcome, terms, min_count).categories)
   }
 
   claim if succeeds { result.columns.size <= max_columns }
 
-  // The model knows the categories that usable records have, and no others.
+  // The model knows the categories that usable records have, "(other)" if any was pooled, and no
+  // more.
   claim if succeeds {
     every term in terms {
       every variable in term.factors {
         every category: Text {
-          result.knows(variable.field, category) == any record in records {
-            is_usable(record, outcome, terms) and has_category(record, variable.field, category)
-          }
+          result.knows(variable.field, category)
+            == ((category == other and not result.pooled(variable.field).is_empty())
+              or any record in records {
+                is_usable(record, outcome, terms) and has_category(record, variable.field, category)
+              })
         }
       }
     }
   }
 
-  sample = survey(records, outcome, terms)
+  sample = survey(records, outcome, terms, min_count)
   if sample.usable.is_empty() { fail :no_usable_records }
   design =
     Design.new(terms, sample.categories, max_columns) else fail :too_many_columns(max_columns)

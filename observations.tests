@@ -14,7 +14,7 @@ test "the usable records' rows are made again, with any settings in place of the
     house(:number(7.0), "south"),
   ]
 
-  sample = survey(records, "price", terms)
+  sample = survey(records, "price", terms, 1)
   design = Design.new(terms, sample.categories, 5) else panic("it has 5 columns")
   expect sample.observations.matrix(design).entries
     == sample.usable.flat_map(position => design.row(records[position]))

@@ -29,11 +29,12 @@ pub data Sample {
   usable: List<Size>,
   skipped: List<Size>,
   outcomes: List<F64>,
-  categories: Categories,
+  categories: Frozen<Categories>,
   observations: Observations,
 }
 
-pub fn survey<R: Record>(records: [R], outcome: Str, terms: [Term]) -> Sample fails FitError {
+pub fn survey<R: Record>(records: [R], outcome: Str, terms: [Term], min_count: Size) -> Sample
+    fails FitError {
   claim if succeeds { result.usable.size + result.skipped.size == records.size }
   claim if succeeds {
     result.usable.size == records.count(record => is_usable(record, outcome, terms))
@@ -79,7 +80,8 @@ pub fn survey<R: Record>(records: [R], outcome: Str, terms: [Term]) -> Sample fa
     }
   }
 
-  Sample { usable, skipped, outcomes, categories: Categories { tally }, observations }
+  categories = Frozen.of(Categories { tally, min_count })
+  Sample { usable, skipped, outcomes, categories, observations }
 }
 
 fn note_categories(edit tally: Tally, variables: [Variable], values: [Value]) {

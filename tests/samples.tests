@@ -106,8 +106,13 @@ pub fn looms() -> List<Row> {
 
 // Fits the field y, on terms that are written as in "size region size:region". A field is
 // categorical if the first record has a category in it.
-pub fn fit_named(records: [Row], terms: Str) -> Model {
-  linfit.fit(records, "y", terms.words().map(name => term_named(records[0], name)))
+pub fn fit_named(records: [Row], terms: Str, min_count: Size = 1) -> Model {
+  linfit.fit(
+    records,
+    "y",
+    terms.words().map(name => term_named(records[0], name)),
+    min_count: min_count,
+  )
 }
 
 fn term_named(record: Row, name: Str) -> Term {
