@@ -88,7 +88,8 @@ internal fn compare(
   check_fields(field, fixed, design)
   categories = design.categories(field)
   reference_place = reference.map(name => {
-    categories.find(name) else fail ComparisonError.bad_value(:unseen_category(field, name))
+    categories.find(sample.categories.pooled_name(field, name))
+      else fail ComparisonError.bad_value(:unseen_category(field, name))
   })
 
   // The records' own values were all fitted, so a problem can only be with a fixed one.

@@ -134,7 +134,8 @@ pub fn Model.adjusted_tests(self) -> AdjustedTests fails FitError {
 
 // Compares the categories of a field, other things being equal. With a `reference`, only the
 // differences from that category are listed. The values in `fixed` replace every record's own, so
-// Row([("size", :number(100.0))]) compares at a size of 100.
+// Row([("size", :number(100.0))]) compares at a size of 100. In both, a rare category stands for
+// "(other)".
 pub fn Model.compare(
   self,
   field: Str,
@@ -162,7 +163,8 @@ pub data Prediction {
   mean_interval: Interval?,
 }
 
-// Predicts the outcome of a record, which needs only the fields that the terms name.
+// Predicts the outcome of a record, which needs only the fields that the terms name. A rare
+// category stands for "(other)".
 pub fn Model.predict(self, record: any Record, level: Level = 0.95) -> Prediction
     fails RecordProblem {
   // Only known categories are predicted, and a refusal names a category that isn't known.

@@ -147,3 +147,39 @@ test "a record counts once for a field, however the terms combine or repeat it" 
   model = fit_named(rows(two_fields), each("g:h", "g h g:h", "g h h", "g h:h"), 2)
   expect model.pooled("g").is_empty() and model.pooled("h") == ["a", "v"]
 }
+
+test "a comparison lists (other) in place of the rare categories" {
+  means = town_model(2).compare("town").means
+  expect means.map(mean => "{mean.category} {mean.count}") == ["(other) 2", "a 3", "b 3"]
+  for index, expected in ["2.000", "5.000", "35.000"] {
+    expect rounds_to(means[index].estimate?.value, expected)
+  }
+}
+
+test "a rare category stands for (other) as the reference" {
+  differences = town_model(2).compare("town", reference: each("d", "(other)")).differences
+  expect differences.map(each => "{each.category} - {each.less}") == ["a - (other)", "b - (other)"]
+  expect rounds_to(differences[0].estimate?.value, "3.000")
+  expect rounds_to(differences[1].estimate?.value, "33.000")
+  expect differences.all(each => rounds_to(each.estimate?.standard_error, "27.514"))
+}
+
+test "a rare category stands for (other) as a fixed value" {
+  fixed = Row([("h", :category(each("v", "a", "(other)")))])
+  means = fit_named(rows(two_fields), "g h", 2).compare("g", fixed: fixed).means
+  expect rounds_to(means[0].estimate?.value, "6.000")
+  expect rounds_to(means[1].estimate?.value, "9.000")
+  expect means.all(mean => rounds_to(mean.estimate?.standard_error, "0.4714"))
+}
+
+test "a comparison refuses an unseen category, and (other) where nothing was pooled" {
+  model = fit_named(rows(two_fields), "g h", 2)
+  expect model.compare("h", reference: "w") fails :bad_value(:unseen_category("h", "w"))
+  expect model.compare("g", fixed: Row([("h", :category("w"))])) fails :bad_value(
+    :unseen_category("h", "w")
+  )
+  expect model.compare("g", reference: "(other)") fails :bad_value(:unseen_category("g", "(other)"))
+  expect model.compare("h", fixed: Row([("g", :category("(other)"))])) fails :bad_value(
+    :unseen_category("g", "(other)")
+  )
+}
