@@ -83,8 +83,37 @@ fn try_lone_record(rows: Size) {
   confirm(tests.map(term => Int(term.df)) == [0, 0, 0, 0, 7], "adjusted degrees of freedom")
 }
 
+// Every other sale has a clerk of its own. Each of those would get a column, and hide the outlier.
+fn try_long_tail(rows: Size) {
+  var records = sales(rows, 4)
+  for position in 0..rows by 2 { records[position].clerk = 100 + position }
+
+  clerk = categorical("clerk")
+  duration = numeric("duration")
+  terms = [duration, clerk, interaction(duration, clerk)]
+  started = Clock.monotonic()
+  model = linfit.fit(records, "amount", terms, max_columns: 20, min_count: 2)
+  Console.print("{rows} rows and {rows / 2} rare categories: {Clock.monotonic() - started}")
+
+  pooled = model.pooled("clerk")
+  confirm(pooled.size == rows / 2 and pooled.is_sorted(), "pooled categories")
+  confirm(model.most_influential(1)[0].position == 77, "outlier beside a long tail")
+  confirm(
+    model.predict(records[0]) == model.predict(Sale { ..records[0], clerk: 102 }),
+    "predictions for rare categories",
+  )
+
+  comparison = model.compare("clerk", reference: "100")
+  confirm(comparison.means[0].count == rows / 2, "the pool's count")
+  confirm(comparison.differences.all(each => each.less == "(other)"), "a rare reference")
+
+  tests = model.adjusted_tests().tests
+  confirm(tests.map(term => Int(term.df)) == [1, 8, 8], "pooled degrees of freedom")
+}
+
 fn main() {
   try_size(1_000_000, 10)
   try_size(20_000, 200)
   try_lone_record(1_000_000)
+  try_long_tail(1_000_000)
 }
