@@ -16,7 +16,7 @@ import ./numeric/distributions { t_critical }
 import ./numeric/least_squares { Entry, Matrix, Solution }
 import ./records { Variable, has_category }
 import ./report
-import ./sample { Sample, is_usable, survey }
+import ./sample { Sample, is_usable, survey, usable_with }
 import ./terms
 
 pub trait Record = records.Record
@@ -112,7 +112,16 @@ pub fn Model.column(self, label: Str) -> Column? {
 }
 
 // Returns the field's categories that were pooled into "(other)" as rare, in sorted order.
-pub fn Model.pooled(self, field: Str) -> List<Text> { @sample.categories.rare(field) }
+pub fn Model.pooled(self, field: Str) -> List<Text> {
+  claim every category: Text { result.has(category) == @pools(field, category) }
+
+  @sample.categories.rare(field)
+}
+
+// Whether this category was pooled as rare.
+pub spec fn Model.pools(self, field: Str, category: Str) -> Bool {
+  @sample.categories.is_rare(field, category)
+}
 
 // The columns, the tests of terms and the totals, as tables for a person to read.
 pub fn Model.summary(self) -> Text { report.summary(self) }
@@ -260,6 +269,18 @@ pub fn fit<R: Record>(
 
   claim if succeeds { result.columns.size <= max_columns }
 
+  // A category is pooled just if some usable records have it, but fewer than the minimum.
+  claim if succeeds {
+    every term in terms {
+      every variable in term.factors {
+        every category: Text {
+          result.pools(variable.field, category)
+            == (0 < usable_with(records, outcome, terms, variable.field, category) < min_count)
+        }
+      }
+    }
+  }
+
   // The model knows the categories that usable records have, "(other)" if any was pooled, and no
   // more.
   claim if succeeds {
@@ -267,7 +288,7 @@ pub fn fit<R: Record>(
       every variable in term.factors {
         every category: Text {
           result.knows(variable.field, category)
-            == ((category == other and not result.pooled(variable.field).is_empty())
+            == ((category == other and result.sample.categories.has_rare(variable.field))
               or any record in records {
                 is_usable(record, outcome, terms) and has_category(record, variable.field, category)
               })

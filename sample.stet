@@ -1,6 +1,6 @@
 // Finds which records a model can use, and the categories that they have.
 
-import ./categories { Categories, Tally, was_seen }
+import ./categories { Categories, Tally, count_in, is_positive, was_seen }
 import ./linfit { FitError }
 import ./observations { Observations }
 import ./records { Record, RecordProblem, Value, Variable, has_category, read_value }
@@ -11,6 +11,19 @@ pub spec fn is_usable(record: any Record, outcome: Str, terms: [Term]) -> Bool {
   record.field(outcome) is not some(:missing) and every term in terms {
     every variable in term.factors { record.field(variable.field) is not some(:missing) }
   }
+}
+
+// The number of usable records that have this category.
+pub spec fn usable_with<R: Record>(
+  records: [R],
+  outcome: Str,
+  terms: [Term],
+  field: Str,
+  category: Str,
+) -> Int {
+  records.count(
+    record => is_usable(record, outcome, terms) and has_category(record, field, category)
+  )
 }
 
 // Whether each category that the record has in a term's field is among these.
@@ -57,6 +70,17 @@ pub fn survey<R: Record>(records: [R], outcome: Str, terms: [Term], min_count: S
     }
   }
 
+  claim if succeeds {
+    every term in terms {
+      every variable in term.factors {
+        every category: Text {
+          result.categories.is_rare(variable.field, category)
+            == (0 < usable_with(records, outcome, terms, variable.field, category) < min_count)
+        }
+      }
+    }
+  }
+
   variables = variables_of(outcome, terms)
   var usable = List<Size>(), skipped = List<Size>(), outcomes = List<F64>()
   var tally: Tally = Map(), observations = Observations(variables)
@@ -65,6 +89,14 @@ pub fn survey<R: Record>(records: [R], outcome: Str, terms: [Term], min_count: S
     invariant usable.size == records[..position].count(each => is_usable(each, outcome, terms))
     invariant every done in records[..position] {
       if is_usable(done, outcome, terms) { has_all_of(tally, done, terms) }
+    }
+
+    invariant is_positive(tally)
+    invariant every variable in variables {
+      every category: Text {
+        count_in(tally, variable.field, category)
+          == usable_with(records[..position], outcome, terms, variable.field, category)
+      }
     }
 
     values = read_values(record, variables) catch problem { fail :bad_record(position, problem) }
@@ -86,13 +118,40 @@ pub fn survey<R: Record>(records: [R], outcome: Str, terms: [Term], min_count: S
 
 fn note_categories(edit tally: Tally, variables: [Variable], values: [Value]) {
   require values.size == variables.size
+
+  // No field's category is given twice.
+  proved require every i, value in values {
+    every j in 0..i {
+      if value is :category(_) and values[j] is :category(_) {
+        variables[i].field != variables[j].field
+      }
+    }
+  }
+
   claim every field: Text, category: Text {
     was_seen(tally, field, category)
       == (was_seen(old tally, field, category)
         or any i, value in values { variables[i].field == field and value == :category(category) })
   }
 
+  claim every field: Text, category: Text {
+    count_in(tally, field, category)
+      == count_in(old tally, field, category) + Int(any i, value in values {
+        variables[i].field == field and value == :category(category)
+      })
+  }
+
+  claim if is_positive(old tally) { is_positive(tally) }
+
   for index, value in values {
+    invariant if is_positive(old tally) { is_positive(tally) }
+    invariant every field: Text, category: Text {
+      count_in(tally, field, category)
+        == count_in(old tally, field, category) + Int(any i in 0..index {
+          variables[i].field == field and values[i] == :category(category)
+        })
+    }
+
     invariant every field: Text, category: Text {
       was_seen(tally, field, category)
         == (was_seen(old tally, field, category) or any i in 0..index {
@@ -101,7 +160,7 @@ fn note_categories(edit tally: Tally, variables: [Variable], values: [Value]) {
     }
 
     :category(category) = value else continue
-    tally.get_or_insert(variables[index].field, Map()).increment(category)
+    tally.get_or_insert(variables[index].field, Map()).get_or_insert(category, 0) += 1
   }
 }
 
@@ -115,6 +174,8 @@ fn variables_of(outcome: Str, terms: [Term]) -> List<Variable> {
   claim every variable in result {
     variable.field == outcome or any term in terms { term.factors.has(variable) }
   }
+
+  claim every i, variable in result { not result[..i].has(variable) }
 
   var variables: List<Variable> = [Variable { field: outcome, kind: :numeric }]
   for term in terms {
