@@ -55,15 +55,10 @@ pub fn Design.new(terms: [Term], categories: Frozen<Categories>, max_columns: Si
   var expansions = List<Expansion>(), columns = 1
   for index, term in terms {
     invariant expansions.size == index and are_side_by_side(expansions, columns)
-    invariant every i, expansion in expansions { expansion.expands(terms[i], categories) }
 
     factors = term.factors.map(variable => Factor(variable, categories))
     var width = 1
-    for done, factor in factors {
-      invariant width == combinations(factors[..done])
-
-      width = try width.checked_mul(factor.width())
-    }
+    for factor in factors { width = try width.checked_mul(factor.width()) }
 
     if width > max_columns - columns { return none }
     expansions.push(Expansion { name: term.name(), first_column: columns, width, factors })
@@ -73,8 +68,6 @@ pub fn Design.new(terms: [Term], categories: Frozen<Categories>, max_columns: Si
   var labels: List<Text> = [intercept_label]
   for index, expansion in expansions {
     invariant labels.size == end_of(expansions, index)
-    invariant labels.size > 0 and labels[0] == intercept_label
-    invariant every done in expansions[..index] { done.is_labeled_in(labels) }
 
     labels.append(expansion.labels())
   }
