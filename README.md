@@ -65,9 +65,28 @@ demo/main.stet is a longer example, which reads CSV. Build it with
 | `compare(field, level = 0.95, reference, fixed)` | In `means`, each category's count and adjusted mean. In `differences`, each pair's difference with its t test and Holm's p, or just those from a `reference` category. `fixed` is a `Row` of values for other fields. It has a `summary()`. |
 | `predict(record, level = 0.95)` | A value, an `interval` for one new record, and a `mean_interval` for the mean of such records. |
 | `influences`, `most_influential(count)` | Each record's position, residual, leverage, standardized residual and Cook's distance. |
+| `pooled(field)` | The field's categories that were pooled as rare, in sorted order. |
 | `usable_rows`, `skipped` | How many records were used, and the positions of those that had a missing value. |
 | `residual_df`, `residual_sd`, `r_squared` | The fit as a whole. |
 | `summary()` | The columns, tests and totals as text. |
+
+## Pooling rare categories
+
+A category with a record or two gets a column that says little, and lone records fill the list of
+the most influential. Give `fit` a minimum count to pool them:
+
+```stet
+model = linfit.fit(sales, "price", [categorical("town")], min_count: 3)
+Console.print(model.pooled("town").join(", "))
+```
+
+In each field, the categories that fewer than 3 usable records have then become one, named
+`(other)`, together with any that already has that name. The figures are those that you'd get by
+renaming them yourself, and `max_columns` applies after pooling. The default of 1 pools nothing.
+
+Go on passing your values as they are. A rare category stands for `(other)` in a record to predict,
+as a `reference` and as a `fixed` value, and you may name `(other)` itself. A category that no usable
+record had is still refused, and so is `(other)` in a field that has no such category.
 
 ## Reading the results
 
@@ -117,10 +136,13 @@ copy each have an interaction with 50 categories, and both are fixed. slow/speed
 The proofs are about which columns, rows and refusals there are. None is about the value of a float.
 
 - **Columns.** After the intercept, each term has one column for every combination of the categories
-  that usable records have in its fields. Each is listed once, with a coefficient or as redundant.
-  A record's value for a term goes in one of that term's columns, whose label spells the record's
-  own categories. The value itself, the sorted order of categories, and pairing each row with its
-  outcome are only tested.
+  that usable records have in its fields, after pooling. Each is listed once, with a coefficient or
+  as redundant. A record's value for a term goes in one of that term's columns, whose label spells
+  the record's own categories, with `(other)` for a rare one. The value itself, the sorted order of
+  categories, and pairing each row with its outcome are only tested.
+- **Pooling.** In a field that a term uses, a category is pooled, and listed by `pooled`, just if
+  some usable records have it but fewer than `min_count`. The list's order, a rare reference or
+  fixed value, and the counts in a comparison are only tested.
 - **The earlier column survives.** The intercept is always kept. A dropped column is all zeros, or
   has a weight for each kept column before it and for no later one. Whether the right columns are
   dropped is only tested: the proofs alone would allow dropping all but the intercept.
@@ -129,9 +151,10 @@ The proofs are about which columns, rows and refusals there are. None is about t
   positions in `skipped` are only tested. A term's degrees of freedom are the number of its own kept
   columns, and together they make the kept columns less one.
 - **Unseen categories.** In a field that a term uses, the model knows just the categories that
-  usable records had, and predicts for no other. A record with another is refused by the names of
-  a field and an unseen category that it has. It may get a different refusal only if it also has a
-  bad or missing value, or if a term multiplies two numbers and finds the product out of range.
+  usable records had, and `(other)` if any of them was pooled. It predicts for no more. A record
+  with another is refused by the names of a field and an unseen category that it has. It may get a
+  different refusal only if it also has a bad or missing value, or if a term multiplies two numbers
+  and finds the product out of range.
 - **Other refusals by `predict`.** One for a bad or missing value names a field that has that fault,
   and `:not_estimable` names a redundant column. A sound record with known categories is predicted,
   unless the arithmetic finds it out of range or finds that it breaks a relation between columns.
@@ -161,6 +184,8 @@ All the arithmetic is only tested.
   errors, and which are determined.
 - Against the same records reordered, renamed, in other units and with rounded copies: adjusted
   tests, means and differences.
+- Against the same records with their rare categories renamed by hand: that a pooled model's fit,
+  adjusted tests, predictions, comparisons and refusals are the same, to the last digit.
 - On up to a million records, of which one decides: which means and differences are determined.
 - Against the same readings timed from 0: which columns are redundant in Unix time.
 - On up to 40,000 records with a known relation: that `predict` holds a new record to it.
