@@ -85,8 +85,8 @@ In each field, the categories that fewer than 3 usable records have then become 
 renaming them yourself, and `max_columns` applies after pooling. The default of 1 pools nothing.
 
 Go on passing your values as they are. A rare category stands for `(other)` in a record to predict,
-as a `reference` and as a `fixed` value, and you may name `(other)` itself. A category that no usable
-record had is still refused, and so is `(other)` in a field that has no such category.
+as a `reference` and as a `fixed` value, and you may name `(other)` itself. A category that no
+usable record had is still refused, and so is `(other)` in a field that has no such category.
 
 ## Reading the results
 
