@@ -137,40 +137,45 @@ The proofs are about which columns, rows and refusals there are. None is about t
 
 - **Columns.** After the intercept, each term has one column for every combination of the categories
   that usable records have in its fields, after pooling. Each is listed once, with a coefficient or
-  as redundant. A record's value for a term goes in one of that term's columns, whose label spells
-  the record's own categories, with `(other)` for a rare one. The value itself, the sorted order of
-  categories, and pairing each row with its outcome are only tested.
-- **Pooling.** In a field that a term uses, a category is pooled, and listed by `pooled`, just if
-  some usable records have it but fewer than `min_count`. The list's order, a rare reference or
-  fixed value, and the counts in a comparison are only tested.
-- **The earlier column survives.** The intercept is always kept. A dropped column is all zeros, or
-  has a weight for each kept column before it and for no later one. Whether the right columns are
-  dropped is only tested: the proofs alone would allow dropping all but the intercept.
-- **Degrees of freedom.** The residual ones equal usable rows minus the columns that have a
-  coefficient. `usable_rows` counts the records that miss no value that the model uses, though the
-  positions in `skipped` are only tested. A term's degrees of freedom are the number of its own kept
-  columns, and together they make the kept columns less one.
-- **Unseen categories.** In a field that a term uses, the model knows just the categories that
-  usable records had, and `(other)` if any of them was pooled. It predicts for no more. A record
-  with another is refused by the names of a field and an unseen category that it has. It may get a
-  different refusal only if it also has a bad or missing value, or if a term multiplies two numbers
-  and finds the product out of range.
+  as redundant. A record's value for a term goes in the column that's labeled with its own
+  categories, with `(other)` for a rare one.
+- **Pooling.** In a field that a term uses, a category is pooled, and listed by `pooled`, exactly
+  when some usable records have it but fewer than `min_count`.
+- **The earlier column survives.** Only part of this is proved: the intercept is always kept, and a
+  dropped column is either all zeros or put down to kept columns before it, never to a later one.
+  That those columns really imply it is only tested, so the proofs alone would allow dropping all
+  but the intercept.
+- **Degrees of freedom.** The residual ones equal usable rows minus kept columns, and `usable_rows`
+  counts the records that have every value that the model uses. In the model's `tests`, each term
+  has one for each of its kept columns, and together they make the kept columns less one.
+- **Unseen categories.** In a field that a term uses, `predict` accepts only the categories that
+  usable records had, and `(other)` if any of them was pooled. It refuses any other, and names the
+  field and the category. The refusal can differ only if the record also has a bad or missing value,
+  or a product of its numbers is found out of range.
 - **Other refusals by `predict`.** One for a bad or missing value names a field that has that fault,
-  and `:not_estimable` names a redundant column. A sound record with known categories is predicted,
-  unless the arithmetic finds it out of range or finds that it breaks a relation between columns.
-  Those two findings are only tested.
-- **Adjusted tests.** One term is found to contain another just if it has all the other's fields,
-  each at least as often. The tests that are built on that are only tested.
-- **Comparisons.** These are proved of the steps that `compare` takes. It pairs each later category
-  with each earlier one, or each other with the reference, once each and in order. A difference has
-  a t test just if it has a standard error that isn't 0, and Holm's p just if it has a t test. The
-  fields pass their check only if a term uses the compared one as a category, and each fixed one is
-  another that a term uses, and else the refusal names one at fault. Putting those steps together,
-  refusing a reference or a fixed value, and finding what's determined are only tested.
+  and `:not_estimable` names a redundant column. A record with good values and known categories is
+  predicted, unless it's found out of range or not estimable. Whether those two findings are right
+  is only tested.
+- **Adjusted tests.** One term is taken to contain another exactly when it has all the other's
+  fields, each at least as often. The rest is only tested, including their degrees of freedom and
+  that the order of the terms doesn't matter.
+- **Comparisons.** Three of the steps in `compare` are proved, each by itself:
+  - It pairs each later category with each earlier one, or each other with the reference, once each
+    and in order.
+  - A difference has a t test and Holm's p exactly when it has a standard error that isn't 0.
+  - A term has to use the compared field as a category, and each fixed field has to be another that
+    a term uses. Otherwise the refusal names a field that's at fault.
+
+  The rest is only tested: putting the steps together, the counts, what's determined, and what
+  becomes of a rare, unseen or bad reference or fixed value.
+
+The proofs count the usable records, but don't say that those are the ones that get fitted, each
+with its own outcome. That's only tested, as are the positions in `skipped` and `influences`, and
+the sorted order of categories.
 
 No proof says that `fit` accepts good records, or that a call can't panic. Indexes that aren't
-proved are checked at run time. The claims are proved for the record types in this repository, and
-your program proves those that it relies on for its own.
+proved are checked at run time. The claims are proved for the record types in this repository. For
+your own types, your program proves the claims that it relies on.
 
 ## What's only tested
 
