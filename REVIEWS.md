@@ -84,3 +84,108 @@ These gaps were each tried, and aren't counted as bugs.
 - **Should README.md give the cost of many categories in `compare`?** It says "a few passes over
   the rows", but all the pairs of 1,980 categories took 8.5 s, beside a fit's 7.6 s. With a
   reference it took 0.03 s.
+
+## 2027-01-06, a second review, of commit aa9136a
+
+Three more bugs. The code wasn't changed, so the three above are still open too.
+
+### What was tried
+
+This review looked where the first didn't, through callers that aren't committed.
+
+- About 29,000 random studies of 6 to 2,100 records, against exact fractions: kept columns, term
+  tests, predictions and comparisons, and adjusted tests for about a quarter of them. They had
+  shares that add up to 1, map coordinates, years, ages and birth years, sums of money, temperatures
+  in three scales, hand-made indicators and three-way interactions. Eight disagreed. One led to
+  bug 2, and the other seven are in the second point for the owner.
+- 88,000 small studies with a copy in other units that was saved with 7 to 14 digits.
+- P-values against 40-digit ones on up to 300,000 records, and Holm's among up to 1,189 differences.
+- A million tied records, sorted and shuffled records, constant fields, units from 1e-320 to 1e307,
+  far predictions, no terms, the outcome as a term, and a field used as both kinds.
+- The time of `compare` with fixed copies and undetermined means, which is as README.md suggests.
+- The printed tables, and README.md's example in a new project by `stet add`, with
+  `stet prove deps`.
+
+Nothing panicked.
+
+### Bugs
+
+**1. A rounded copy of one field makes an unrelated term redundant, with no warning.**
+
+`kg` is `lb` / 2.20462, saved with 13 digits. `arm` is categorical, and b adds about 19 to `y`.
+
+| lb | kg | arm | y |
+|-|-|-|-|
+| 113 | 51.25599876623 | a | 11 |
+| 131 | 59.42067113607 | b | 31 |
+| 205 | 92.98654643431 | a | 12 |
+| 132 | 59.8742640455 | b | 28 |
+| 126 | 57.15270658889 | a | 12 |
+| 217 | 98.42966134753 | b | 30 |
+| 138 | 62.59582150212 | a | 10 |
+| 132 | 59.8742640455 | b | 30 |
+
+- Input: fit y on lb, kg and arm, and again on arm, lb and kg. Call `adjusted_tests()` on each.
+- Right: `arm[a]` is kept, and arm's adjusted test has 1 df, since weight doesn't imply the arm.
+  If kg counts as a copy, F is 476.7 and R squared is 0.9898. If it's a column of its own, exact
+  arithmetic gives 213.4 and 0.9916. A refusal as `:nearly_implied` would also keep to README.md.
+- Seen, with arm last: kg is kept, both of arm's columns are redundant, and R squared is 0.5449.
+  The first record is predicted as 12.58 in either arm. Only `compare` refuses, as `:unsettled`.
+- Seen, in both orders: arm's adjusted test has 0 df, and no F or p. That's so even with arm first,
+  where the fit is right and `compare` gives b less a a p of 0.0000037.
+- With 12 or 14 digits these records get the right answer. With 13, `fit` dropped arm in about 1%
+  of such studies of eight records, and in 4 of 10,000 with twenty. With ten decimals, it wrongly
+  dropped it in 21 of 10,000 with six.
+- As with the first review's bug 1, the letter of the 2e-14 tolerance allows this. But this one
+  needs no interaction and no large numbers, and putting the lost term first doesn't save its test.
+
+**2. `compare` gives figures for a mean that the records don't determine.**
+
+| site | lat | lon | dose | y |
+|-|-|-|-|-|
+| a | 51.500 | -122.298 | 1 | 6 |
+| a | 51.502 | -122.293 | 1 | 3 |
+| a | 51.503 | -122.297 | 1 | 7 |
+| b | 51.502 | -122.298 | 4 | 9 |
+| b | 51.506 | -122.295 | 4 | 9 |
+| b | 51.502 | -122.295 | 4 | 2 |
+| b | 51.500 | -122.294 | 4 | 3 |
+| c | 51.501 | -122.293 | 9 | 9 |
+
+- Input: fit y on dose, lat, lon, lat:site and lon:site, and call `compare("site")`.
+- Right: c's mean, c less a and c less b are undetermined, by NOTES.md's rule 9. One record can't
+  settle c's two slopes, and the average record misses their relation by 2e-6 of its values, far
+  over the 2e-14 allowed. Exact arithmetic agrees, and so does the package if lat and lon are in
+  whole thousandths. Then b less a has a Holm's p of 0.7945.
+- Seen: c's mean is 126562 with a standard error of 378349, and both of its differences have
+  figures and tests. They count for Holm, so b less a gets 1. The intervals are very wide, which
+  limits the harm. README.md's exception is for squares of Unix times, and nothing here is squared.
+
+**3. A comparison's table can print different means as equal, with intervals of no width.** This
+one is minor, since the figures in `means` are right.
+
+- Input: y is 1013.21, 1013.25 and 1013.19 where g is a, and 1013.42, 1013.38 and 1013.44 where it's
+  b. Fit y on g, and print `compare("g").summary()`.
+- Right: enough digits to read the answer. The mean of a is 1013.22, from 1013.17 to 1013.27, and
+  that of b is 1013.41, from 1013.36 to 1013.46.
+- Seen: both rows have a mean of 1013, from 1013 to 1013. That interval holds neither mean, and the
+  table below it says that they differ, with a p of 0.0014.
+
+### For the owner to decide
+
+These gaps were each tried, and aren't counted as bugs.
+
+- **Should `fit` take whole numbers as exact, as `compare` does?** Six calls start a second apart
+  from 1700000000000000, in Unix microseconds, and end 10, 80, 30, 90, 20 and 60 later. With y as
+  11, 79, 31, 90, 19 and 61, fitting on start and end silently drops end, and R squared is 0.044.
+  Timed from 0, it's 0.9992. NOTES.md's tolerance allows that, but README.md warns only of squares
+  and cubes.
+- **Should README.md warn of products of large sums of money?** In seven random studies, a price
+  and its total with a small fee were both in products. Six silently dropped a column that exact
+  arithmetic keeps, and one gave figures for an undetermined mean. They weren't checked against the
+  tolerance.
+- **Should one huge record loosen a relation for every prediction?** With x and z both 1, 2, 3, 5,
+  8, 9 and 1e13, a record with x = 3 and z = 4 is predicted. With 1e12 it's refused.
+- **Should an exact fit's difference be 0 if it's only rounding?** With x as 1, 2, 4, 7, 11 and 12,
+  y as 3x, and g as a and b in turn, fit y on x and g. Then b less a is 2.12e-30, from 2.12e-30 to
+  2.12e-30, so a caller who asks whether the interval holds 0 finds an effect.
