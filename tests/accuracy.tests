@@ -4,7 +4,7 @@ import linfit { Model, Row, categorical, fit, interaction, numeric }
 import random
 import ./exact { ExactFit, Vector, allowed_share, column_of, indicator, length_of, own_length }
 import ./samples { agrees, rows }
-import ./studies { Study, any_distant_study, distant_study }
+import ./studies { Study, any_distant_study, clock_study, distant_study }
 
 fn kept_columns(study: Study, model: Model) -> List<Vector> {
   kept = model.columns.filter(column => not column.is_redundant())
@@ -18,23 +18,51 @@ fn combined_length(columns: [Vector], made: ExactFit, values: Vector) -> F64 {
   total
 }
 
-test "a column is redundant just when the kept ones before it imply it" (seed: u32) {
+test "a column is redundant just when the kept ones before it imply it exactly" (seed: u32) {
   var rng = random.new(seed)
   study = distant_study(edit rng)
+  check_columns(study, study.fitted())
+}
+
+test "beside near clocks, no column is lost, even if another field is fractional" (seed: u32) {
+  var rng = random.new(seed)
+  study = clock_study(edit rng)
+
+  // A change of scale and origin in z changes nothing that's implied.
+  for fitted in [study, study.mapped("z", z => 20.0 + z / 10.0)] {
+    model = fitted.fitted() catch :nearly_implied(_) {
+      expect has_nearly_implied_column(study)
+      continue
+    }
+
+    check_columns(study, model)
+  }
+}
+
+fn check_columns(study: Study, model: Model) {
   var earlier = List<Vector>()
-  for column in study.fitted().columns {
+  for column in model.columns {
     values = column_of(study.records, column.label)
     made = ExactFit(earlier, values)
-    lengths = combined_length(earlier, made, values)
-
-    // The line is at 2e-14, and rounding may move it a little.
     if column.is_redundant() {
-      expect made.squares().sqrt() <= 2.2e-14 * lengths
+      expect made.squares() == 0.0
     } else {
-      expect made.squares().sqrt() > 1.8e-14 * lengths
+      // The line for a refusal is at 2e-14, and rounding may move it a little.
+      expect made.squares().sqrt() > 1.8e-14 * combined_length(earlier, made, values)
       earlier.push(values)
     }
   }
+}
+
+fn has_nearly_implied_column(study: Study) -> Bool {
+  var earlier = List<Vector>()
+  for values in study.exact_columns(study.terms) {
+    made = ExactFit(earlier, values)
+    if made.squares().sqrt() <= 2.2e-14 * combined_length(earlier, made, values) { return true }
+    earlier.push(values)
+  }
+
+  false
 }
 
 test "a column is refused only if earlier ones nearly imply it, and don't exactly" (seed: u32) {

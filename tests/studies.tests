@@ -61,6 +61,41 @@ pub fn any_distant_study(edit rng: random.Rng) -> Study {
   study
 }
 
+// Runs g start one after another, and are read at even steps. Each reading has a time on the Unix
+// clock and an elapsed one, and lasts for a span until its end. Every number is whole.
+pub fn clock_study(edit rng: random.Rng) -> Study {
+  origin = [1.7e9, 1.7e12, 1.7e15][rng.below(3)]
+  gap = [1.0, 60.0, 3600.0][rng.below(3)]
+  step = [1.0, 600.0, 1e6][rng.below(3)]
+  readings = 3 + rng.below(3)
+  records = List.filled_by(readings * (2 + rng.below(2)), at => {
+    var record = random_record(edit rng, 9)
+    elapsed = step * F64(at % readings)
+    time = origin + gap * F64(at / readings) + elapsed
+    span = F64(1 + rng.below(10))
+    record.values["g"] = :category("g{at / readings}")
+    for (field, x) in [("elapsed", elapsed), ("time", time), ("span", span), ("end", time + span)] {
+      record.values[field] = :number(x)
+    }
+
+    record
+  })
+
+  families = ["elapsed time g g:time g:elapsed z", "time end span time:span time:time g z"]
+  var names = families[rng.below(2)].words().list()
+  rng.shuffle(edit names)
+  names.truncate(2 + rng.below(5))
+  if rng.below(2) == 0 { names.sort_by(name => name.has(':')) }
+  Study { records, terms: names.map(name => name.split(':').map(field => "{field}")) }
+}
+
+// The same study, with one field's numbers changed.
+pub fn Study.mapped(self, field: Str, change: fn(F64) -> F64) -> Study {
+  var other = copy self
+  for at, x in @numbers(field) { other.records[at].values[field] = :number(change(x)) }
+  other
+}
+
 pub fn term_of(fields: [Text]) -> Term {
   field = fields[0]
   first = if field is "g" | "h" { categorical(field) } else { numeric(field) }
