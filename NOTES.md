@@ -1,12 +1,12 @@
 # Notes
 
 ## Open questions about the spec
-- **Is a category that's already named `(other)` listed as rare?** Here it is just if it's rare
-  itself, as any category would be. The ticket shows only one that isn't. No figure depends on this.
+None.
 
 ## Rules that must always hold
 1. Every expanded column appears once, either with a coefficient or marked redundant.
 2. A column is redundant only if earlier columns imply it, so the earlier column always survives.
+   Where the terms' numbers are all whole and at most 2^53, they have to imply it exactly.
 3. Residual degrees of freedom equal usable rows minus kept columns.
 4. Predicting for a category never seen in fitting is refused by name. It's never taken for a rare
    one. `(other)` counts as seen just in a field that had it or had a rare category.
@@ -28,9 +28,14 @@
 - A usable record has no missing value in the outcome or in a field that a term names. A NaN or an
   infinity isn't taken for a missing value, and is refused.
 - If a predicted record has several faults, the first in the terms' order is named.
-- A column counts as implied if changing it and the columns that make it up by 2e-14 of their
-  lengths would make that exact. A copy that was rounded more coarsely is a column of its own.
-  That's a share of whole columns, so one record with 1e20 in both x and z makes z redundant. And
+- A field is exact if its values are all whole and at most 2^53, and any other may be rounded.
+- A column is kept unless changing it and the columns that make it up by 2e-14 of their lengths
+  would make it implied. So a copy that was rounded more coarsely is a column of its own.
+- A column that's nearer than that is redundant if it's implied exactly, or if rounded fields alone
+  account for what's left of it. Otherwise the fit is refused, with the column's name. For this a
+  rounded field may be off by 2e-13 of its values, so that a copy of an exact field stays a copy. If
+  its values all end at a binary place below 1e-6 of their range, it may be off by four of those.
+- Those are shares of whole columns, so one record with 1e20 in both x and z makes z redundant. And
   after Unix time in hours, the square of the same time in seconds is redundant over a short span.
 - A product is only as uncertain as its fields. So where products' lengths overstate what rounding
   could do over tenfold, the column is implied only if changing the fields by 2e-14 could account
@@ -50,7 +55,7 @@
 - A rare category stands for `(other)` in a predicted record, as a reference and as a fixed value.
   The answer calls it `(other)`.
 - A model lists a field's rare categories in sorted order. The list is empty for a field that no
-  term uses as a category.
+  term uses as a category. A category that's already named `(other)` is listed just if it's rare.
 - A number in a categorical field, a category in a numeric one, and a field that a record doesn't
   have are refused, even in a record that would be skipped.
 - An interaction has a column for every combination of its categories, and its last field varies

@@ -35,6 +35,8 @@ internal fn test_term(
     fail :nearly_implied(design.labels[problem.column])
   }
 
+  sample.confirm(design, matrix, solution)
+
   // With every term in it, this is the whole model in another order. If that changes how many
   // columns are kept, a column is so near the tolerance that the order would decide its test.
   has_every_term = terms.all(other => term.contains(other) or not other.contains(term))

@@ -323,6 +323,8 @@ pub fn fit<R: Record>(
     fail :nearly_implied(design.labels[problem.column])
   }
 
+  sample.confirm(design, matrix, solution)
+
   var columns = List<Column>()
   for index, label in design.labels {
     columns.push(Column { label, coefficient: inference.coefficient(solution, index) })

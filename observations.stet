@@ -2,6 +2,7 @@
 
 import ./design { Design }
 import ./numeric/least_squares { Changes, Matrix, Rounded }
+import ./numeric/modular { Cell, Residue, residue_of }
 import ./records { Record, RecordProblem, Row, Value, Variable }
 
 // One field's value in each record. A category is kept as its position among those that were seen.
@@ -91,8 +92,92 @@ pub fn Observations.rounded(self, design: Design, settings: Row) -> Rounded {
   Rounded { count: names.size, fields }
 }
 
+// Returns the fields that may have been rounded in a record, each with its visible_rounding.
+pub fn Observations.rounded_fields(self) -> Map<Text, F64> {
+  var rounded = Map<Text, F64>()
+  for name, field in @fields {
+    if field.numbers.any(may_be_rounded) { rounded[name] = visible_rounding(field.numbers) }
+  }
+
+  rounded
+}
+
+// A difference of larger numbers, such as time / 3600 - start / 3600, is off by its last binary
+// place, which shows in the zeros after that. Returns a few such places as a share of the largest
+// number, or 0 if they're so coarse that they must be meant, as halves are.
+fn visible_rounding(numbers: [F64]) -> F64 {
+  var place = F64.infinity()
+  for x in numbers {
+    if x != 0.0 { place = min(place, last_place(x)) }
+  }
+
+  (largest, range) = extent(numbers)
+  if place <= 1e-6 * range { 4.0 * place / largest } else { 0.0 }
+}
+
+// The largest power of two that divides a number.
+fn last_place(x: F64) -> F64 {
+  (fraction, exponent) = x.frexp()
+  F64(1).ldexp(exponent - 53 + (fraction.bits() | (1 << 52)).trailing_zeros())
+}
+
+// The largest number's size, and how far the greatest is from the least.
+fn extent(numbers: [F64]) -> (F64, F64) {
+  var low = numbers[0], high = numbers[0]
+  for x in numbers {
+    low = min(low, x)
+    high = max(high, x)
+  }
+
+  (max(high, -low), high - low)
+}
+
 // Floats hold every whole number up to 2^53, so those are taken as they are.
 fn may_be_rounded(x: F64) -> Bool { x != x.round() or x.abs() > F64(1 << 53) }
+
+// Returns which of the chosen columns exact arithmetic would keep, if there were no others. The
+// matrix has the design's rows, but its products may have lost digits, so they're worked out again.
+pub fn Observations.independent_columns(
+  self,
+  design: Design,
+  matrix: Matrix,
+  chosen: [Bool],
+) -> List<Bool> {
+  // Most columns of an interaction can be empty, so only those with an entry get a place.
+  var has_place = List.filled(matrix.width, false), places = List<Size>(), count = 0
+  for entry in matrix.entries { has_place[entry.column] = chosen[entry.column] }
+  for column in 0..matrix.width {
+    places.push(count)
+    count += Int(has_place[column])
+  }
+
+  factors = matrix.row(0).map(entry => {
+    names = design.numeric_fields(entry.column)
+    names.map(name => @fields.position(name) else panic("a term's fields are all observed"))
+  })
+
+  independent = modular.independent_columns(count, @size, index => {
+    var cells = List<Cell>()
+    for slot, entry in matrix.row(index) {
+      if not has_place[entry.column] { continue }
+      cells.push(Cell { column: places[entry.column], value: @product(factors[slot], index) })
+    }
+
+    cells
+  })
+
+  List.filled_by(matrix.width, column => has_place[column] and independent[places[column]])
+}
+
+// The product of a record's numbers in the fields at these positions.
+fn Observations.product(self, positions: [Int], index: Size) -> Residue {
+  var product: Residue = 1
+  for at in positions {
+    product = modular.times(product, residue_of(@fields.value_at(at).numbers[index]))
+  }
+
+  product
+}
 
 type Observation { all: read Observations, index: Size, settings: read Row }
 

@@ -1,6 +1,6 @@
 // Solves least-squares problems, and leaves out each column that earlier ones imply.
 
-part averages, determinacy, refinement, relations
+part averages, determinacy, excuses, refinement, relations
 
 import math
 import random
@@ -69,7 +69,7 @@ fn Basis.project(self, column: [F64]) -> Projection {
 }
 
 fn Basis.combined_length(self, weights: [F64]) -> F64 {
-  math.sum_of_pairs(weights, @lengths, (weight, length) => weight.abs() * length)
+  math.sum_of_pairs(weights, @lengths[..weights.size], (weight, length) => weight.abs() * length)
 }
 
 // Estimates the share by which rounding could have changed a figure that comes from the triangle,
@@ -151,7 +151,8 @@ spec fn are_accounted_for(columns: [Column], dependences: [Dependence]) -> Bool 
 pub spec fn Solution.survivors(self) -> [Bool] { @columns.map(column => column is :kept(_, _)) }
 
 // Finds the coefficients that bring the matrix's rows closest to the outcomes. `fields_of` names
-// the numeric fields that a column is the product of, with a square's field twice.
+// the numeric fields that a column is the product of, with a square's field twice. It judges
+// by the columns' lengths, so the caller has to confirm its doubtful_columns.
 pub fn solve(matrix: Matrix, outcomes: [F64], fields_of: pure fn(Size) -> List<Text>) -> Solution
     fails NearlyImplied {
   require matrix.entries.size == outcomes.size * matrix.row_size

@@ -17,8 +17,12 @@ const close_enough = 1e-6
 type Dependence {
   column: Size,
   exponent: Int,
+  fields: List<Text>,
   // How it's made from the kept columns before it.
   weights: List<Precise>,
+  // Its part along each of their directions, and the length of what's left.
+  along: List<F64>,
+  rest: F64,
   // How far rounding could leave the whole column off, which grows with the number of rows.
   slack: F64,
   // None of the matrix's own rows is off by more than this.
@@ -59,7 +63,16 @@ fn Dependence.new(
   // Where columns nearly cancel, the whole tolerance could excuse a 0 in place of a 1, so a new row
   // gets little more than floats and the matrix's own rows need.
   needed = rest + slack / tolerance * 4.0 * F64.epsilon() + close_enough * projection.length
-  Dependence { column, exponent, weights, slack: min(slack, needed), worst_row }
+  Dependence {
+    column,
+    exponent,
+    fields,
+    weights,
+    along: projection.along,
+    rest,
+    slack: min(slack, needed),
+    worst_row,
+  }
 }
 
 // A row's part of the slack goes by its leverage. It counts once for rounding in the row, and once
@@ -78,28 +91,34 @@ fn Basis.lesser_slack(self, projection: Projection, fields: [Text]) -> F64? {
   }
 
   if products == 0.0 { return none }
-  sensitivity = @sensitivity(projection, fields)
+  sensitivity = @sensitivity(projection.along, projection.combination.weights, fields, _ => 1.0)
   if products <= most_overstatement * sensitivity { return none }
 
   // The second part is for two changes at once, which also covers the rounding in 32-digit sums.
   tolerance * (sensitivity + projection.combination.slack)
 }
 
-// How far the fields could move a column from its combination, for each share that they change by.
-// A column changes by that share once for each time that the field is in it.
-fn Basis.sensitivity(self, projection: Projection, fields: [Text]) -> F64 {
+// How far a column would move from its combination, if each field changed by `share_of` itself. A
+// column changes by that share once for each time that the field is in it.
+fn Basis.sensitivity(
+  self,
+  along: [F64],
+  weights: [F64],
+  fields: [Text],
+  share_of: fn(Str) -> F64,
+) -> F64 {
   var changes = Map<Text, List<F64>>()
   for field in fields {
-    edit change = changes.get_or_insert_by(field, () => List.filled(@triangle.size, 0.0))
-    add_multiple(edit change, -1.0, projection.along)
+    edit change = changes.get_or_insert_by(field, () => List.filled(along.size, 0.0))
+    add_multiple(edit change, -1.0, along)
   }
 
-  for k, weight in projection.combination.weights {
+  for k, weight in weights {
     for field in @fields[k] {
-      edit change = changes.get_or_insert_by(field, () => List.filled(@triangle.size, 0.0))
+      edit change = changes.get_or_insert_by(field, () => List.filled(along.size, 0.0))
       add_multiple(edit change[..k + 1], weight, @triangle[k])
     }
   }
 
-  changes.map((_, change) => length_of(change)).sum()
+  changes.map((field, change) => share_of(field) * length_of(change)).sum()
 }

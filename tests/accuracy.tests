@@ -225,14 +225,11 @@ test "a new mix of fields is refused just when it breaks an exact relation" (see
 
   larger = study.records + [record]
   kept = model.columns.filter(column => not column.is_redundant())
-  before = kept_columns(study, model)
   after = kept.map(column => column_of(larger, column.label))
   var is_kept = true, is_broken = false
   for column in model.columns {
     if not column.is_redundant() { continue }
 
-    // A column that's implied only within the tolerance has no exact relation to keep.
-    if ExactFit(before, column_of(study.records, column.label)).squares() > 0.0 { return }
     values = column_of(larger, column.label)
     made = ExactFit(after, values)
     off = made.squares().sqrt()

@@ -1,8 +1,8 @@
 import linfit { Row, TermTest }
 import random
 import ./exact { ExactFit, column_of }
-import ./samples { agrees, empty_cell, fit_named, pay, prices, rounds_to, rows, yields }
-import ./studies { Study, distant_study, random_study }
+import ./samples { agrees, empty_cell, fit_named, pay, prices, rounds_to, rows, two_runs, yields }
+import ./studies { Study, any_distant_study, distant_study, random_study }
 
 fn adjusted(data: Str, terms: Str, term: Str) -> TermTest {
   tests = fit_named(rows(data), terms).adjusted_tests().tests
@@ -125,10 +125,7 @@ test "adjusted tests are the exact ones" (seed: u32) {
 test "where columns nearly cancel, adjusted tests are the exact ones or are refused" (seed: u32) {
   var rng = random.new(seed)
   study = distant_study(edit rng)
-  model = study.fitted()
-  if not study.has_rank_of(model) { return }
-
-  answer = model.adjusted_tests() catch :nearly_implied(_) {
+  answer = study.fitted().adjusted_tests() catch :nearly_implied(_) {
     // Only products of Unix times come that near.
     expect study.numbers("x")[0] > 1e9 and study.terms.any(term => term.has("x") and term.size > 1)
     return
@@ -152,9 +149,18 @@ test "a square of Unix times is tested over two hours, and refused over ten minu
   expect fit_named(readings(10.0), "hours t t:t").adjusted_tests() fails :nearly_implied("t:t")
 }
 
+fn runs_later_by(seconds: F64) -> List<Row> {
+  Study { records: rows(two_runs), terms: [] }.mapped("time", time => time + seconds).records
+}
+
 test "a column that's kept in one order and dropped in another is refused" {
+  // Rounding in these times could make up the runs' slopes, but only beside the elapsed ones.
+  model = fit_named(runs_later_by(0.1), "elapsed time run run:time")
+  expect model.residual_df == 5
+  expect model.adjusted_tests() fails :nearly_implied("run[a]:time")
+}
+
+test "with whole numbers, the fit itself refuses such a column" {
   var rng = random.new(24507)
-  study = distant_study(edit rng)
-  expect not study.has_rank_of(study.fitted())
-  expect study.fitted().adjusted_tests() fails :nearly_implied("z:h[h1]:z")
+  expect any_distant_study(edit rng).fitted() fails :nearly_implied("x:h[h1]:z")
 }

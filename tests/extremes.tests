@@ -47,18 +47,33 @@ fn check_residuals(model: Model, ys: [F64]) {
   }
 }
 
-test "extreme numbers give finite figures, or are refused as out of range" (
-  first: Point,
-  rest: List<Point>,
-) {
-  records = ([first].list() + rest).map(point => point.row())
+// One record can outweigh the others so far that floats can't fit a column. The terms before that
+// one are then fitted without it. Returns none if a figure is out of range.
+fn fitted(points: [Point]) -> Model? {
   x = numeric("x")
   g = categorical("g")
-  model = fit(records, "y", [x, g, numeric("z"), interaction(x, g)]) catch problem {
-    expect problem == :out_of_range
-    return
+  var terms = [x, g, numeric("z"), interaction(x, g)].list()
+  loop {
+    return fit(points.map(point => point.row()), "y", terms) catch problem {
+      if problem == :out_of_range { return none }
+      expect problem is :nearly_implied(_)
+      expect is_wide(points.map(point => point.x.value()))
+        or is_wide(points.map(point => point.z.value()))
+      _ = terms.pop()
+      continue
+    }
   }
+}
 
+// Whether two of the numbers differ, but by less than a millionth of another.
+fn is_wide(xs: [F64]) -> Bool {
+  largest = xs.map(x => x.abs()).max() else 0.0
+  xs.any(a => xs.any(b => 0.0 < b - a < 1e-6 * largest))
+}
+
+test "extreme numbers give finite figures, or are refused" (first: Point, rest: List<Point>) {
+  records = ([first].list() + rest).map(point => point.row())
+  model = fitted([first].list() + rest) else return
   expect not model.columns[0].is_redundant()
   for coefficient in model.columns.filter_map(column => column.coefficient) {
     expect is_sound(coefficient.estimate) and is_sound(coefficient.standard_error)
@@ -97,10 +112,7 @@ test "extreme numbers give answers with finite figures, or are refused" (
   rest: List<Point>,
   fixed_x: Number?,
 ) {
-  records = ([first].list() + rest).map(point => point.row())
-  x = numeric("x")
-  g = categorical("g")
-  model = fit(records, "y", [x, g, numeric("z"), interaction(x, g)]) catch :out_of_range { return }
+  model = fitted([first].list() + rest) else return
 
   // A summary panics at a figure that isn't finite.
   adjusted = model.adjusted_tests().summary() catch problem {

@@ -104,8 +104,6 @@ test "means and differences are the exact ones, and have figures just when deter
 test "where columns nearly cancel, only standard errors lose digits" (seed: u32) {
   var rng = random.new(seed), study = distant_study(edit rng)
   question = random_question(edit rng, edit study)
-  model = study.fitted() catch :nearly_implied(_) { return }
-  if not study.has_rank_of(model) { return }
-
+  _ = study.fitted() catch :nearly_implied(_) { return }
   check_against_exact(study, question, 10.0 * allowed_share(study.exact_columns(study.terms)))
 }

@@ -140,12 +140,6 @@ fn Study.term_labels(self, fields: [Text]) -> List<Text> {
   own.flat_map(first => @term_labels(fields[1..]).map(rest => "{first}:{rest}"))
 }
 
-// Whether exact arithmetic would keep as many columns as the model did. Else the model has left out
-// a column that's implied only within the tolerance.
-pub fn Study.has_rank_of(self, model: Model) -> Bool {
-  @exact_columns(@terms).size == model.usable_rows - model.residual_df
-}
-
 // The independent columns among the intercept's and these terms'.
 pub fn Study.exact_columns(self, terms: [List<Text>]) -> List<Vector> {
   independent(@labels(terms).map(label => column_of(@records, label)))
