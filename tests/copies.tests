@@ -2,6 +2,7 @@
 // unrelated term its column or its test.
 
 import linfit { Row }
+import random
 import ./samples { estimate, fit_named, redundant, rounds_to }
 
 fn with_digits(x: F64, digits: Int) -> F64 {
@@ -38,4 +39,64 @@ test "a copy that has 14 digits or more is redundant, and the arm has its test" 
 
   arm = model.adjusted_tests().tests[2]
   expect arm.df == 1 and rounds_to(arm.f_test?.statistic, "476.7")
+}
+
+// Each subject has a weight of its own, and may be measured several times.
+fn random_trial(edit rng: random.Rng) -> List<Row> {
+  digits = 11 + rng.below(4)
+  steps_per_pound = [1, 10][rng.below(2)]
+  visits = [1, 1, 5][rng.below(3)]
+  var weights = List.filled_by(140 * steps_per_pound, at => 100.0 + F64(at) / F64(steps_per_pound))
+  rng.shuffle(edit weights)
+
+  var records = List<Row>()
+  for subject, pounds in weights[..6 + rng.below(5)] {
+    age = 20.0 + 50.0 * rng.float()
+    for _ in 0..visits {
+      records.push(Row([
+        ("y", :number(rng.normal())),
+        ("lb", :number(pounds)),
+        ("kg", :number(with_digits(pounds / 2.20462, digits))),
+        ("arm", :category(["a", "b"][subject % 2])),
+        ("age", :number(age)),
+        ("year", :number(2020.0 + age.floor())),
+      ]))
+    }
+  }
+
+  records
+}
+
+// The seeds are fixed, since about one study in a million may match the noise by chance.
+test "however a copy is rounded, an unrelated term keeps its column and its test, or is refused" {
+  var rng = random.new(each(0..1500)), answered = 0
+  records = random_trial(edit rng)
+  term = ["arm", "age", "year"][rng.below(3)]
+  for (terms, at) in [("lb kg {term}", 2), ("kg lb {term}", 2), ("{term} lb kg", 0)] {
+    model = fit_named(records, terms) catch :nearly_implied(_) { continue }
+    answered += 1
+    expect model.tests[at].df == 1
+
+    adjusted = model.adjusted_tests() catch :nearly_implied(_) { continue }
+    expect adjusted.tests[at].df == 1
+  }
+
+  expect answered > 0
+}
+
+test "a short duration is still implied by a start and an end that were saved with 15 digits" {
+  var rng = random.new(each(0..50))
+  (count, longest) = each((6, 0.01), (40, 0.0006))
+  records = List.filled_by(count, _ => {
+    start = 1.7e9 + 3600.0 * rng.float()
+    duration = longest * rng.float()
+    Row([
+      ("y", :number(rng.normal())),
+      ("start", :number(with_digits(start, 15))),
+      ("end", :number(with_digits(start + duration, 15))),
+      ("duration", :number(duration)),
+    ])
+  })
+
+  expect redundant(fit_named(records, "start end duration")) == ["duration"]
 }
