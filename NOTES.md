@@ -35,7 +35,10 @@ None.
   account for what's left of it. Otherwise the fit is refused, with the column's name. For this a
   rounded field may be off by 2e-13 of its values, so that a copy of an exact field stays a copy. If
   its values all end at a binary place below 1e-6 of their range, it may be off by four of those.
-- Those are shares of whole columns, so one record with 1e20 in both x and z makes z redundant. And
+- Where kept columns nearly cancel, their rounding excuses only about 1% of what they leave between
+  them. That rises to 10% where they have so many different values that an unrelated column would
+  come that near less than once in a million. A column that needs more is refused, by name.
+- Tolerances are shares of whole columns, so one record with 1e20 in both x and z makes z redundant. And
   after Unix time in hours, the square of the same time in seconds is redundant over a short span.
 - A product is only as uncertain as its fields. So where products' lengths overstate what rounding
   could do over tenfold, the column is implied only if changing the fields by 2e-14 could account

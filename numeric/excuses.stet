@@ -1,12 +1,21 @@
 // Decides whether rounding excuses leaving out a column that isn't implied exactly.
 //
 // The factoring allows each column a share of its length, but whole numbers weren't rounded at all.
+// And where kept columns nearly cancel, that share of them can outweigh a whole later column.
 
 part of least_squares
 
 // The share of its values that a rounded field may be off by. It's more than the tolerance, which a
 // copy and its original would have between them, since here the original may have none.
 const field_tolerance = most_overstatement * tolerance
+
+// A kept column's rounding may excuse only a share of its own part in a relation, which is the part
+// that no other column could stand in for. Columns cancel in pairs, so a pair excuses twice this.
+const least_share = 0.005
+const most_share = 0.05
+
+// A share above the least has to leave an unrelated column no more than this chance.
+const coincidence = 1e-6
 
 // Returns the columns that were left out on the tolerance's word. Empty ones weren't, and nor were
 // any that came after as many kept columns as rows.
@@ -36,7 +45,10 @@ pub fn Solution.has_excuse(self, column: Size, matrix: Matrix, rounded: Map<Text
   rough = dependence.weights.map(weight => weight.value())
   lengths = length_of(dependence.along) + @basis.combined_length(rough)
   at_most = dependence.rest + 4.0 * F64.epsilon() * lengths
-  if at_most <= @rounding_in(dependence, rough, rounded) { return true }
+  if at_most <= @rounding_in(dependence, rough, rounded)
+      and @is_beyond_chance(at_most, dependence, rough, matrix) {
+    return true
+  }
 
   // The factoring's own error may be most of the miss, and of a rounded field's weight too.
   var weights = copy dependence.weights
@@ -45,7 +57,9 @@ pub fn Solution.has_excuse(self, column: Size, matrix: Matrix, rounded: Map<Text
   })
 
   miss = left + F64.epsilon().powi(2) * lengths
-  miss <= @rounding_in(dependence, weights.map(weight => weight.value()), rounded)
+  refined = weights.map(weight => weight.value())
+  miss <= @rounding_in(dependence, refined, rounded)
+    and @is_beyond_chance(miss, dependence, refined, matrix)
 }
 
 // How far rounding in the fields could leave a column from its combination by these weights.
@@ -58,4 +72,47 @@ fn Solution.rounding_in(
   @basis.sensitivity(dependence.along, weights, dependence.fields, field => {
     rounded.get(field).map(seen => max(seen, field_tolerance)) else 0.0
   })
+}
+
+// A copy that's rounded just too coarsely to be implied adds only noise to its original. Rounding
+// could turn that noise into anything, so a column that's made from it has to match it closely.
+fn Solution.is_beyond_chance(
+  self,
+  miss: F64,
+  dependence: Dependence,
+  weights: [F64],
+  matrix: Matrix,
+) -> Bool {
+  count = weights.size
+  parts = List.filled_by(count, k => weights[k].abs() * @basis.lengths[k])
+  own_parts = List.filled_by(count, k => weights[k].abs() * @basis.own_length(k, count))
+  left = miss - field_tolerance * length_of(dependence.along)
+  if left <= excusable(parts, own_parts, least_share) { return true }
+
+  // Records with the same value have the same noise, so only different values make a match less
+  // likely. Each one that the columns can't absorb multiplies its chance by the pair's share.
+  largest = parts.find_max_by(part => part) else panic("a kept column implies it")
+  spare = max(@count_values(largest, matrix) - count - 1, 1)
+  left <= excusable(parts, own_parts, min(0.5 * coincidence.pow(1.0 / F64(spare)), most_share))
+}
+
+fn excusable(parts: [F64], own_parts: [F64], share: F64) -> F64 {
+  math.sum_of_pairs(parts, own_parts, (part, own) => min(field_tolerance * part, share * own))
+}
+
+// The length of the part of a kept column that the others among the first `count` don't explain.
+fn Basis.own_length(self, position: Size, count: Size) -> F64 {
+  1.0 / length_of(@inverse[position][..count - position])
+}
+
+// The number of different values in the kept column at this position.
+fn Solution.count_values(self, position: Size, matrix: Matrix) -> Size {
+  column = @columns.find_where(each => each is :kept(at, _) and at == position)
+    else panic("each position has a column")
+  var values = Set<u64>()
+  for index in 0..matrix.height() {
+    values.add(scaled_entry(matrix.row(index), column, 0).high.bits())
+  }
+
+  values.size
 }

@@ -1,4 +1,4 @@
-import linfit { Model, Row, categorical, fit, interaction, numeric }
+import linfit { Model, Row, Term, categorical, fit, interaction, numeric }
 import ./samples { rows }
 
 // Numbers of wildly different sizes, and ones that differ only in their last digits.
@@ -47,22 +47,22 @@ fn check_residuals(model: Model, ys: [F64]) {
   }
 }
 
-// One record can outweigh the others so far that floats can't fit a column. The terms before that
-// one are then fitted without it. Returns none if a figure is out of range.
+// Numbers can outweigh the gaps between them so far that floats can't fit a column. Fewer terms are
+// then fitted, with g first. Returns none if a figure is out of range.
 fn fitted(points: [Point]) -> Model? {
-  x = numeric("x")
-  g = categorical("g")
-  var terms = [x, g, numeric("z"), interaction(x, g)].list()
-  loop {
+  (x, z, g) = (numeric("x"), numeric("z"), categorical("g"))
+  attempts: List<List<Term>> = [[x, g, z, interaction(x, g)], [g, x, z], [g, x], [g]]
+  for terms in attempts {
     return fit(points.map(point => point.row()), "y", terms) catch problem {
       if problem == :out_of_range { return none }
       expect problem is :nearly_implied(_)
       expect is_wide(points.map(point => point.x.value()))
         or is_wide(points.map(point => point.z.value()))
-      _ = terms.pop()
       continue
     }
   }
+
+  panic("categories alone are never refused")
 }
 
 // Whether two of the numbers differ, but by less than a millionth of another.
