@@ -164,3 +164,13 @@ test "with whole numbers, the fit itself refuses such a column" {
   var rng = random.new(24507)
   expect any_distant_study(edit rng).fitted() fails :nearly_implied("x:h[h1]:z")
 }
+
+test "a slope that other terms imply has no test, with the run first or after the clocks" {
+  terms = each("run elapsed time run:elapsed run:time", "elapsed time run run:elapsed run:time")
+  model = fit_named(runs_later_by(each(0.0, 0.1)), terms)
+  expect model.residual_df == 4
+
+  tests = model.adjusted_tests().tests
+  expect tests.map(found => Int(found.df)) == [0, 0, 0, 0, 0]
+  expect tests.all(found => found.f_test is none)
+}
