@@ -2,7 +2,7 @@ import linfit { Row, TermTest }
 import random
 import ./exact { ExactFit, column_of }
 import ./samples { agrees, empty_cell, fit_named, pay, prices, rounds_to, rows, two_runs, yields }
-import ./studies { Study, any_distant_study, distant_study, random_study }
+import ./studies { Study, any_distant_study, clock_study, distant_study, random_study }
 
 fn adjusted(data: Str, terms: Str, term: Str) -> TermTest {
   tests = fit_named(rows(data), terms).adjusted_tests().tests
@@ -132,6 +132,17 @@ test "where columns nearly cancel, adjusted tests are the exact ones or are refu
   }
 
   check_against_exact(study, answer.tests)
+}
+
+test "beside near clocks, the degrees of freedom are the exact ones or are refused" (seed: u32) {
+  var rng = random.new(seed)
+  study = clock_study(edit rng)
+  answer = study.fitted().adjusted_tests() catch :nearly_implied(_) { return }
+  for index, term in study.terms {
+    others = study.terms.filter(other => not contains(other, term))
+    added = study.exact_columns(others + [term]).size - study.exact_columns(others).size
+    expect answer.tests[index].df == added
+  }
 }
 
 // Readings in Unix time, whose outcome follows a curve.

@@ -2,7 +2,7 @@
 
 import linfit { Comparison, Estimate, Model, Row, Value }
 import random
-import ./studies { Study, random_study }
+import ./studies { Study, clock_study, random_study }
 
 // Every category and number is changed one for one, and categories sort in the opposite order.
 fn recoded(value: Value, unit: F64) -> Value {
@@ -61,6 +61,26 @@ test "order, names and units change no adjusted test" (seed: u32) {
     expect found.df == expected.df and is_close(found.sum_of_squares, expected.sum_of_squares)
     expect is_close(found.f_test?.statistic, expected.f_test?.statistic)
   }
+}
+
+// Each term's adjusted degrees of freedom, by its name, or none if there's a refusal.
+fn degrees_of_freedom(study: Study) -> Map<Text, Size>? {
+  answer = study.fitted().adjusted_tests() catch :nearly_implied(_) { return none }
+  Map.of(answer.tests, found => (found.term, found.df))
+}
+
+test "beside near clocks, no order gives other degrees of freedom without a refusal" (seed: u32) {
+  var rng = random.new(seed), study = clock_study(edit rng)
+  if rng.below(2) == 0 { study = study.mapped("time", time => time + 0.25) }
+  if rng.below(2) == 0 { study = study.mapped("elapsed", seconds => seconds / 3600.0) }
+
+  var answers = List<Map<Text, Size>>()
+  for _ in 0..4 {
+    rng.shuffle(edit study.terms)
+    if degrees_of_freedom(study) is some(answer) { answers.push(answer) }
+  }
+
+  expect answers.all(answer => answer == answers[0])
 }
 
 test "order, names, units and rounded copies change no mean or difference" (seed: u32) {
