@@ -16,7 +16,8 @@ None.
    called exact only if they're negligible, as given below.
 8. Reordering the terms or the records changes no adjusted test, mean or difference beyond rounding.
    Nor does renaming categories, except for order and sign, unless a new name moves one into or out
-   of a pooled `(other)`.
+   of a pooled `(other)`. No order of the terms gives an adjusted test other degrees of freedom
+   without a refusal.
 9. A mean or difference has figures just when the records determine it, however few records decide
    that. It's determined if every least-squares solution gives it the same value.
 10. A pooled model's figures are those from renaming the rare categories `(other)` by hand, and
@@ -86,8 +87,9 @@ None.
 - In both answers, an exact fit has no F, t or p, and with no residual degrees of freedom there are
   no standard errors or intervals. A difference whose standard error is 0 has no t or p. An answer
   that floats can't hold or settle is refused.
-- Adjusted tests are refused as nearly implied if a term's own fit would be, or if another order of
-  the terms would keep a different number of columns.
+- Adjusted tests refit in an order of the package's own, which decides their degrees of freedom.
+  They're refused as nearly implied if a term's refit would be, or if another order of the terms is
+  found to keep a different number of columns.
 - In deciding what's determined, a field is exact if its values, and any fixed one, are all whole
   and at most 2^53. Another may be off by 2e-14 of each value. A record that keeps a relation can't
   excuse one that breaks it. A miss 28 digits below the other columns in a mean isn't seen, and if

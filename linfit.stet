@@ -137,8 +137,7 @@ pub fn Model.most_influential(self, count: Size) -> List<Influence> {
 // their order doesn't matter. It takes about as long as one fit for each term, and fails with
 // :out_of_range or :nearly_implied as a fit does.
 pub fn Model.adjusted_tests(self) -> AdjustedTests fails FitError {
-  tests = @terms.map(term => adjusted.test_term(term, @terms, @sample, @design, @solution))
-  AdjustedTests { tests }
+  adjusted.test_terms(@terms, @sample, @design, @solution)
 }
 
 // Compares the categories of a field, other things being equal. With a `reference`, only the
@@ -323,7 +322,7 @@ pub fn fit<R: Record>(
     fail :nearly_implied(design.labels[problem.column])
   }
 
-  sample.confirm(design, matrix, solution)
+  _ = sample.confirm(design, matrix, solution)
 
   var columns = List<Column>()
   for index, label in design.labels {

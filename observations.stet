@@ -4,6 +4,7 @@ import ./design { Design }
 import ./numeric/least_squares { Changes, Matrix, Rounded }
 import ./numeric/modular { Cell, Residue, residue_of }
 import ./records { Record, RecordProblem, Row, Value, Variable }
+import ./terms { Term }
 
 // One field's value in each record. A category is kept as its position among those that were seen.
 type Field { numbers: List<F64> = [], seen: Set<Text> = Set(), positions: List<Size> = [] }
@@ -177,6 +178,23 @@ fn Observations.product(self, positions: [Int], index: Size) -> Residue {
   }
 
   product
+}
+
+// Ranks a term by how much trouble it can give floats: by how many numbers it multiplies, how many
+// leading bits their values share, and how many of them may have been rounded.
+pub fn Observations.difficulty(self, term: Term) -> (Int, Int, Int) {
+  var count = 0, shared_bits = 0, rounded = 0
+  for factor in term.factors {
+    if factor.kind == :categorical { continue }
+
+    numbers = @fields[factor.field].numbers
+    (largest, range) = extent(numbers)
+    count += 1
+    if range > 0.0 { shared_bits += (largest / range).frexp().1 }
+    rounded += Int(numbers.any(may_be_rounded))
+  }
+
+  (count, shared_bits, rounded)
 }
 
 type Observation { all: read Observations, index: Size, settings: read Row }

@@ -49,24 +49,27 @@ pub data Sample {
 }
 
 // Refuses a solution that left out a column which is implied neither exactly nor up to rounding in
-// the fields.
-pub fn Sample.confirm(self, design: Design, matrix: Matrix, solution: Solution) fails FitError {
+// the fields. Returns whether none of them needed that rounding.
+pub fn Sample.confirm(self, design: Design, matrix: Matrix, solution: Solution) -> Bool
+    fails FitError {
   doubtful = solution.doubtful_columns(matrix)
-  if doubtful.is_empty() { return }
+  if doubtful.is_empty() { return true }
 
   // Exact arithmetic is slow on many columns, and those in the relations nearly always settle it.
   among_related = @observations.independent_columns(design, matrix, solution.related_columns())
   inexact = doubtful.filter(column => among_related[column])
-  if inexact.is_empty() { return }
+  if inexact.is_empty() { return true }
 
   rounded = @observations.rounded_fields()
   unexcused = inexact.filter(column => not solution.has_excuse(column, matrix, rounded))
-  if unexcused.is_empty() { return }
+  if unexcused.is_empty() { return false }
 
   among_all = @observations.independent_columns(design, matrix, List.filled(matrix.width, true))
   if unexcused.first_where(column => among_all[column]) is some(column) {
     fail :nearly_implied(design.labels[column])
   }
+
+  unexcused == inexact
 }
 
 pub fn survey<R: Record>(records: [R], outcome: Str, terms: [Term], min_count: Size) -> Sample

@@ -185,3 +185,19 @@ test "a slope that other terms imply has no test, with the run first or after th
   expect tests.map(found => Int(found.df)) == [0, 0, 0, 0, 0]
   expect tests.all(found => found.f_test is none)
 }
+
+test "where it matters which of two copies is kept, the caller's order decides" {
+  var rng = random.new(1)
+  records = List.filled_by(12, at => {
+    start = 1.7e9 + 3600.0 * rng.float()
+    duration = 0.001 * rng.float()
+    numbers = [("y", rng.normal()), ("start", start), ("end", start + duration), ("span", duration)]
+    var row = Row([("g", :category("{at % 2}"))])
+    for (field, x) in numbers { row.values[field] = :number(x) }
+    row
+  })
+
+  model = fit_named(records, each("start end span g", "span start end g"))
+  found = model.adjusted_tests().tests[3]
+  expect found.df == 1 and agrees(found.sum_of_squares, model.tests[3].sum_of_squares, 1e-5)
+}
