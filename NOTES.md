@@ -87,9 +87,10 @@ None.
 - In both answers, an exact fit has no F, t or p, and with no residual degrees of freedom there are
   no standard errors or intervals. A difference whose standard error is 0 has no t or p. An answer
   that floats can't hold or settle is refused.
-- Adjusted tests refit in an order of the package's own, which decides their degrees of freedom.
-  They're refused as nearly implied if a term's refit would be, or if another order of the terms is
-  found to keep a different number of columns.
+- Adjusted tests refit in an order of the package's own, which decides their degrees of freedom. If
+  that refit is refused as nearly implied, so are they, unless the caller's order keeps as many
+  columns as exact arithmetic does. They're also refused if another order of the terms is found to
+  keep a different number of columns.
 - In deciding what's determined, a field is exact if its values, and any fixed one, are all whole
   and at most 2^53. Another may be off by 2e-14 of each value. A record that keeps a relation can't
   excuse one that breaks it. A miss 28 digits below the other columns in a mean isn't seen, and if

@@ -48,10 +48,16 @@ fn Whole.standard_order(self) -> List<Term> {
 }
 
 // Near the tolerance, the order of the other terms can decide which columns are kept. So the
-// degrees of freedom are always those of the standard order.
+// degrees of freedom are always the standard order's, or the exact ones if that order is refused.
 fn Whole.test_term(self, term: Term, standard: [Term]) -> TermTest fails FitError {
-  first = @refit(term, standard)
-  is_exact = @confirm(first)
+  (first, is_exact) = {
+    refit = @refit(term, standard)
+    is_confirmed_exactly = @confirm(refit)
+    (refit, is_confirmed_exactly)
+  } catch :nearly_implied(label) {
+    return @test_by_counts(term) else fail :nearly_implied(label)
+  }
+
   is_sensitive = not is_exact and max(first.solution.rounding, @solution.rounding) > sensitive_share
   is_disputed = @dispute(first) is not none
   if not is_sensitive and not is_disputed { return @tested(first) }
@@ -68,6 +74,21 @@ fn Whole.test_term(self, term: Term, standard: [Term]) -> TermTest fails FitErro
   if ours.size > theirs.size { fail :nearly_implied(disputed(ours, theirs)) }
   if theirs.size > ours.size { fail :nearly_implied(disputed(theirs, ours)) }
   @tested(second)
+}
+
+// Dropping a column that floats can't fit does no harm if a later one takes its place. So this
+// refits in the caller's order, and answers if that keeps as many columns as exact arithmetic
+// would. A term with no degrees of freedom needs only its own to agree.
+fn Whole.test_by_counts(self, term: Term) -> TermTest? fails FitError {
+  refit = @refit(term, @terms)
+  if @dispute(refit) is not none { return none }
+
+  all = List.filled(refit.matrix.width, true)
+  independent = @sample.observations.independent_columns(refit.design, refit.matrix, all)
+  df = independent[refit.start..].count(is_kept => is_kept)
+  has_exact_rank = refit.solution.rank() == independent.count(is_kept => is_kept)
+  if refit.own_labels().size != df or (df > 0 and not has_exact_rank) { return none }
+  @tested(refit)
 }
 
 fn Whole.refit(self, term: Term, order: [Term]) -> Refit fails FitError {

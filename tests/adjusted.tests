@@ -201,3 +201,18 @@ test "where it matters which of two copies is kept, the caller's order decides" 
   found = model.adjusted_tests().tests[3]
   expect found.df == 1 and agrees(found.sum_of_squares, model.tests[3].sum_of_squares, 1e-5)
 }
+
+test "a column that floats can't fit needn't refuse a test, if a later one takes its place" {
+  records = List.filled_by(18, at => {
+    (run, elapsed) = (at / 6, at % 6)
+    Row([
+      ("y", :number(F64(at * at % 11))),
+      ("g", :category("g{run}")),
+      ("elapsed", :number(F64(elapsed))),
+      ("time", :number(1.7e9 + F64(86_400 * run + elapsed))),
+    ])
+  })
+
+  study = Study { records, terms: [["g", "elapsed"], ["elapsed"], ["time"], ["g", "time"]] }
+  check_against_exact(study, study.fitted().adjusted_tests().tests)
+}
