@@ -2,7 +2,7 @@
 
 import linfit { Comparison, Row }
 import random
-import ./samples { agrees, fit_named, rows }
+import ./samples { agrees, fit_named, rounds_to, rows }
 
 // Has a 1 for each mean that's determined, and after a space for each difference.
 fn pattern(comparison: Comparison) -> Text {
@@ -126,4 +126,27 @@ test "a difference keeps its size and its test at any fixed value" {
   usual = at_x("x:g", 1.0).differences[0]
   expect usual.estimate?.value is some(value) and agrees(found.estimate?.value, value * x)
   expect usual.t_test is some(t_test) and agrees(found.t_test?.p_value, t_test.p_value)
+}
+
+test "a site with one record and two slopes of its own has no mean, in map coordinates" {
+  data = rows("""
+    site lat lon dose y
+    a 51.500 -122.298 1 6
+    a 51.502 -122.293 1 3
+    a 51.503 -122.297 1 7
+    b 51.502 -122.298 4 9
+    b 51.506 -122.295 4 9
+    b 51.502 -122.295 4 2
+    b 51.500 -122.294 4 3
+    c 51.501 -122.293 9 9
+    """)
+
+  comparison = fit_named(data, "dose lat lon lat:site lon:site").compare("site")
+  expect pattern(comparison) == "110 100"
+  expect rounds_to(comparison.means[0].estimate?.value, "-57516")
+  expect rounds_to(comparison.means[1].estimate?.value, "11509")
+
+  found = comparison.differences[0]
+  expect rounds_to(found.estimate?.value, "69026") and rounds_to(found.t_test?.p_value, "0.7945")
+  expect rounds_to(found.holm_p_value, "0.7945")
 }
