@@ -150,3 +150,35 @@ test "a site with one record and two slopes of its own has no mean, in map coord
   expect rounds_to(found.estimate?.value, "69026") and rounds_to(found.t_test?.p_value, "0.7945")
   expect rounds_to(found.holm_p_value, "0.7945")
 }
+
+// Sites have a few records each, on a grid with this many whole steps to a degree.
+fn random_sites(edit rng: random.Rng, steps: F64) -> List<(Text, F64, F64, F64)> {
+  var places = List<(Text, F64, F64, F64)>()
+  for site in 0..2 + rng.below(3) {
+    dose = F64(1 + rng.below(9))
+    for _ in 0..[1, 2, 3, 4, 5][rng.below(5)] {
+      lat = 51.5 * steps + F64(rng.below(7))
+      lon = -122.25 * steps + F64(rng.below(8))
+      places.push(("{site}", dose, lat, lon))
+    }
+  }
+
+  places
+}
+
+// The seeds are fixed, since a mean may by chance miss a relation by less than rounding could.
+test "map coordinates determine the same means in degrees as in whole steps" {
+  var rng = random.new(each(0..1000))
+  steps = [1e3, 1e4, 1e5][rng.below(3)]
+  places = random_sites(edit rng, steps)
+  terms = ["dose lat lon lat:g lon:g", "lat:g lon:g dose", "g lat lon lat:g lon:g"][rng.below(3)]
+  patterns = [1.0, steps].map(unit => {
+    records = places.map(((site, dose, lat, lon)) => {
+      record(edit rng, site, [("dose", dose), ("lat", lat / unit), ("lon", lon / unit)])
+    })
+
+    pattern(fit_named(records, terms).compare("g"))
+  })
+
+  expect patterns[1] == patterns[0]
+}
