@@ -93,8 +93,9 @@ None.
   keep a different number of columns.
 - In deciding what's determined, a field is exact if its values, and any fixed one, are all whole
   and at most 2^53. Another may be off by 2e-14 of each value. A record that keeps a relation can't
-  excuse one that breaks it. A miss 28 digits below the other columns in a mean isn't seen, and if
-  a difference then shows it, the comparison is refused as unsettled.
+  excuse one that breaks it, and a record's rounding counts only as much as the mean leans on it. A
+  miss 28 digits below the other columns in a mean isn't seen, and if a difference then shows it,
+  the comparison is refused as unsettled.
 - A comparison answers from the fit as it is. So where the order of the terms decides how many
   columns the fit keeps, it can change a mean or difference. That's a settled exception to rule 8.
 - A difference that's 0 but for rounding in the fields, as over values of 0.1, 0.2 and -0.3, is just

@@ -21,10 +21,13 @@ type Relation {
   // How far the whole sum could be off through the arithmetic, and through that and the fields.
   arithmetic: F64 = 0.0,
   slack: F64 = 0.0,
+  // How far each of the matrix's rows may be from the value that it had before it was rounded.
+  doubts: List<F64> = [],
 }
 
 // How far a row is off from a relation, and how much of that its own rounding could account for.
-type Miss { amount: F64, rounding: F64 }
+// `moved` is how far its rounded fields would move it, for each share that they change by.
+type Miss { amount: F64, rounding: F64, moved: F64 }
 
 // Blends the dependences into one relation, with shares so irregular that a row which breaks any of
 // them breaks the blend. That takes a few passes over the matrix, however many there are.
@@ -51,15 +54,21 @@ fn Relation.new(dependences: [Dependence], solution: Solution, average: Average)
   weights.append(shares.map(share => Precise { high: -share.high }))
   for edit weight in weights { weight = weight.normalized() }
   relation = Relation { dependences, columns, weights, arithmetic }
-  var amounts = 0.0, roundings = 0.0, worst_row = 0.0
+  var amounts = 0.0, roundings = 0.0, worst_row = 0.0, misses = List<Miss>()
   for index in 0..matrix.height() {
     miss = relation.miss(matrix.row(index), average.rounded)
     worst_row = max(worst_row, miss.amount)
     amounts += miss.amount.powi(2)
     roundings += miss.rounding.powi(2)
+    misses.push(miss)
   }
 
-  Relation { ..relation, worst_row, slack: amounts.sqrt() + roundings.sqrt() + arithmetic }
+  // A row that settles a weight by itself shows no miss, though it may be as far off as any other.
+  doubts = misses.map(miss => {
+    miss.amount + field_tolerance * miss.moved + min(2.0 * worst_row, close_enough * miss.moved)
+  })
+
+  Relation { ..relation, worst_row, slack: amounts.sqrt() + roundings.sqrt() + arithmetic, doubts }
 }
 
 // The length of each kept column's part in making up the implied one.
@@ -78,8 +87,9 @@ simd fn Relation.miss(self, row: [Entry], rounded: Rounded) -> Miss {
     for field in rounded.fields[entry.column] { changes[field] += part.high }
   }
 
-  rounding = tolerance * changes.sum(change => change.abs()) + precise_tolerance * size
-  Miss { amount: total.value().abs(), rounding: rounding + @usual_miss(size) }
+  moved = changes.sum(change => change.abs())
+  rounding = tolerance * moved + precise_tolerance * size
+  Miss { amount: total.value().abs(), rounding: rounding + @usual_miss(size), moved }
 }
 
 // Any row may be about as far off as the matrix's own are, unless its parts are too small for that.
@@ -109,6 +119,23 @@ fn Relation.screen(self, average: Average, candidate: Candidate) -> Bool? fails 
   none
 }
 
+// How far rounding in the matrix's rows could put the contrast off, through the weights. Each row
+// counts only as much as the contrast leans on it. A mean may lean very hard on some categories'
+// records, and that mustn't magnify the rounding in a relation among another's.
+fn Relation.noise_in(self, candidate: Candidate, average: Average, solution: Solution) -> F64 {
+  if candidate.unit_error == 0.0 { return 0.0 }
+
+  coordinates = solution.coordinates(average.row(candidate.contrast))
+  direction = coordinates.map(x => x / candidate.unit_error)
+  weights = back_substitute(solution.basis.triangle, direction).map(high => Precise { high })
+  var total = @arithmetic + solution.rounding * @slack
+  for index, doubt in @doubts {
+    total += doubt * combine(weights, solution.columns, average.matrix.row(index)).value().abs()
+  }
+
+  candidate.unit_error * min(total, @slack)
+}
+
 // Whether rounding could account for what the records are off by in all. None can excuse much more
 // than it's off by itself, so those that keep the relation don't hide one that breaks it.
 fn Relation.is_kept_by_records(
@@ -119,7 +146,7 @@ fn Relation.is_kept_by_records(
 ) -> Bool {
   count = average.matrix.height()
   total = F64(count) * combine(@weights, @columns, average.row(candidate.contrast)).value().abs()
-  var excused = 0.0, allowed = F64(count) * 2.0 * candidate.unit_error * @slack
+  var excused = 0.0, allowed = F64(count) * 2.0 * @noise_in(candidate, average, solution)
   for index in 0..count {
     row = average.contrasted(average.changed_row(index), candidate.contrast)
     miss = @miss(row, average.rounded)
