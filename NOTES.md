@@ -100,3 +100,6 @@ None.
   columns the fit keeps, it can change a mean or difference. That's a settled exception to rule 8.
 - A difference that's 0 but for rounding in the fields, as over values of 0.1, 0.2 and -0.3, is just
   0, with a standard error of 0.
+- A printed coefficient, mean, difference or end of an interval reaches the place of its standard
+  error's second significant digit, if that error is above 0 and 15 digits are enough. That goes for
+  a 0 too, which prints as 0.00 beside an error of 0.5.

@@ -56,17 +56,19 @@ fn aligned(rows: [List<Text>]) -> Text {
 
 fn estimate_cells(determined: Estimate?) -> List<Text> {
   estimate = determined else return ["undetermined"]
+  error = estimate.standard_error
   [
-    figure(estimate.value),
-    figure(estimate.standard_error),
-    figure(estimate.interval?.low),
-    figure(estimate.interval?.high),
+    estimated(estimate.value, error),
+    figure(error),
+    estimated(estimate.interval?.low, error),
+    estimated(estimate.interval?.high, error),
   ]
 }
 
 fn column_cells(column: Column) -> List<Text> {
   coefficient = column.coefficient else return [column.label, "redundant"]
-  [column.label, figure(coefficient.estimate), figure(coefficient.standard_error)].list()
+  error = coefficient.standard_error
+  [column.label, estimated(coefficient.estimate, error), figure(error)].list()
     + test_cells(coefficient.t_test)
 }
 
@@ -82,10 +84,39 @@ fn test_cells(significance: Significance?) -> List<Text> {
 // Shows at least four significant digits, or a dash if there's no figure.
 fn figure(number: F64?) -> Text {
   x = number else return "-"
-  (digits, exponent) = x.decimal_digits() else panic("a model's figures are finite")
-  if digits == 0 { return "0" }
+  if x == 0.0 { "0" } else { with_digits(x, 4) }
+}
 
-  magnitude = "{digits.abs()}".size - 1 + exponent
-  if -4 <= magnitude < 12 { return x.to_fixed(max(3 - magnitude, 0)) }
-  "{F64.from_decimal(digits, exponent - magnitude).to_fixed(3)}e{magnitude}"
+// Like figure, but goes on to the place of the standard error's second significant digit, if 15
+// digits can reach it.
+fn estimated(number: F64?, standard_error: F64?) -> Text {
+  x = number else return "-"
+  error = standard_error else return figure(x)
+  if error == 0.0 { return figure(x) }
+
+  place = magnitude_of(error) - 1
+  if x != 0.0 {
+    return with_digits(x, (magnitude_of(x) - place + 1).clamp(4, 15))
+  }
+
+  if place < -5 { "0.0e{place + 1}" } else { F64(0).to_fixed(max(-place, 0)) }
+}
+
+// Shows at least this many significant digits of a number that isn't 0.
+fn with_digits(x: F64, count: Int) -> Text {
+  magnitude = magnitude_of(x)
+  if -4 <= magnitude < 12 { return x.to_fixed(max(count - 1 - magnitude, 0)) }
+
+  (digits, exponent) = decimal(x)
+  "{F64.from_decimal(digits, exponent - magnitude).to_fixed(count - 1)}e{magnitude}"
+}
+
+// The power of ten of the first significant digit.
+fn magnitude_of(x: F64) -> Int {
+  (digits, exponent) = decimal(x)
+  "{digits.abs()}".size - 1 + exponent
+}
+
+fn decimal(x: F64) -> (Int, Int) {
+  x.decimal_digits() else panic("a model's figures are finite")
 }

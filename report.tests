@@ -10,6 +10,19 @@ test figure {
   6e23        => "6.000e23"
 }
 
+test estimated {
+  1013.2166, 0.01764 => "1013.217"
+  1013.2166, 17.64   => "1013"
+  1013.2166, 0.0     => "1013"
+  1013.2166, none    => "1013"
+  0.19666, 0.02494   => "0.1967"
+  1013.2166, 1e-20   => "1013.21660000000"
+  1.70000123e15, 2e9 => "1.7000012e15"
+  -3.14159e-9, 2e-13 => "-3.14159e-9"
+  -0.0, 0.5          => "0.00"
+  0.0, 2e-9          => "0.0e-9"
+}
+
 test "a summary marks what's redundant or absent" {
   records = [(1.0, 1.0), (5.0, 2.0)].map(((y, x)) => Row([("y", :number(y)), ("x", :number(x))]))
   expect fit(records, "y", [numeric("x"), numeric("x")]).summary() == """
