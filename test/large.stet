@@ -111,9 +111,31 @@ fn try_long_tail(rows: Size) {
   confirm(tests.map(term => Int(term.df)) == [1, 8, 8], "pooled degrees of freedom")
 }
 
+// In whole microseconds, one record in a million decides whether the end is implied.
+fn try_microseconds(rows: Size) {
+  var records = sales(rows, 4)
+  for edit sale in records {
+    sale.start = (1e6 * sale.start).round()
+    sale.duration = 5.0
+  }
+
+  terms = [numeric("start"), numeric("end"), categorical("shop")]
+  tests = linfit.fit(records, "amount", terms).adjusted_tests().tests
+  confirm(tests.map(term => Int(term.df)) == [0, 0, 3], "an end that's exactly implied")
+
+  records[rows - 1].duration = 6.0
+  _ = linfit.fit(records, "amount", terms) catch :nearly_implied(column) {
+    confirm(column == "end", "the refused column")
+    return
+  }
+
+  confirm(false, "a refusal of an end that's a microsecond late")
+}
+
 fn main() {
   try_size(1_000_000, 10)
   try_size(20_000, 200)
   try_lone_record(1_000_000)
   try_long_tail(1_000_000)
+  try_microseconds(1_000_000)
 }
