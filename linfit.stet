@@ -64,7 +64,8 @@ FitError is Shown {
       :out_of_range => "a result is too large or small for a float, so change the fields' units"
       :nearly_implied(column) =>
         "earlier columns come too near {column} to fit it, though they don't imply it, so measure "
-          + "each multiplied field from a value near its own, such as a time from its start"
+          + "each large field from a value near its own, such as a time from its start, and leave "
+          + "out any rounded copy of a field"
     }
   }
 }
