@@ -1,7 +1,13 @@
 # Notes
 
 ## Open questions about the spec
-None.
+- **Should fractional Unix times be trusted further?** With the two runs' times a tenth of a second
+  later, `run:time` after `elapsed` and `time` is still redundant, since rounding of 2e-14 could
+  make it so. Adjusted tests refuse that model. Only whole numbers were made exact.
+- **Should a field that was worked out from a whole one stay redundant once it's saved as text?**
+  `time / 3600 - start / 3600` is redundant beside `time` as floats leave it. Saved with 15 digits
+  it no longer shows its rounding, and only rounding in `time` could excuse it, so it's refused by
+  name.
 
 ## Rules that must always hold
 1. Every expanded column appears once, either with a coefficient or marked redundant.
@@ -39,16 +45,16 @@ None.
 - Where kept columns nearly cancel, their rounding excuses only about 1% of what they leave between
   them. That rises to 10% where they have so many different values that an unrelated column would
   come that near less than once in a million. A column that needs more is refused, by name.
-- Tolerances are shares of whole columns, so one record with 1e20 in both x and z makes z redundant. And
-  after Unix time in hours, the square of the same time in seconds is redundant over a short span.
+- Tolerances are shares of whole columns, so one record with 1e20 in both x and z makes z redundant.
+  And after Unix time in hours, the square of the seconds is redundant over a short span.
 - A product is only as uncertain as its fields. So where products' lengths overstate what rounding
   could do over tenfold, the column is implied only if changing the fields by 2e-14 could account
   for what's left of it. Otherwise the fit is refused, with the column's name.
 - A record that's predicted has to keep each such relation about as closely as one fitted record
   does, or to 2e-6 of the column's largest value. Where the columns in it nearly cancel, it also
   gets what rounding needs, which grows with its distance from the fitted records.
-- A fit is exact if the outcome is implied as a column would be, and the residuals' length is also
-  at most 1e-12 of the outcome's variation about its mean.
+- A fit is exact if the outcome is within 2e-14 of the lengths, as for a column, and the residuals'
+  length is also at most 1e-12 of the outcome's variation about its mean.
 - Categories are compared and sorted byte by byte, so "North" isn't "north", and "10" is before "9".
   An empty text is a category. A category that only skipped records have gets no column.
 - A category is rare if some usable records have it, but fewer than the minimum count. Each field is
@@ -91,11 +97,11 @@ None.
   that refit is refused as nearly implied, so are they, unless the caller's order keeps as many
   columns as exact arithmetic does. They're also refused if another order of the terms is found to
   keep a different number of columns.
-- In deciding what's determined, a field is exact if its values, and any fixed one, are all whole
-  and at most 2^53. Another may be off by 2e-14 of each value. A record that keeps a relation can't
-  excuse one that breaks it, and a record's rounding counts only as much as the mean leans on it. A
-  miss 28 digits below the other columns in a mean isn't seen, and if a difference then shows it,
-  the comparison is refused as unsettled.
+- In deciding what's determined, a field is exact only if any fixed value is whole too. Another may
+  be off by 2e-14 of each value. A record that keeps a relation can't excuse one that breaks it, and
+  a record's rounding counts only as much as the mean leans on it. A miss 28 digits below the other
+  columns in a mean isn't seen, and if a difference then shows it, the comparison is refused as
+  unsettled.
 - A comparison answers from the fit as it is. So where the order of the terms decides how many
   columns the fit keeps, it can change a mean or difference. That's a settled exception to rule 8.
 - A difference that's 0 but for rounding in the fields, as over values of 0.1, 0.2 and -0.3, is just

@@ -70,6 +70,9 @@ demo/main.stet is a longer example, which reads CSV. Build it with
 | `residual_df`, `residual_sd`, `r_squared` | The fit as a whole. |
 | `summary()` | The columns, tests and totals as text. |
 
+Tables show at least four significant digits. A coefficient, mean or difference and its interval go
+on to the place of the standard error's second digit, up to 15 digits.
+
 ## Pooling rare categories
 
 A category with a record or two gets a column that says little, and lone records fill the list of
@@ -92,7 +95,21 @@ usable record had is still refused, and so is `(other)` in a field that has no s
 
 - **The order of terms matters.** The intercept is first, and of columns that imply each other, the
   earlier survives. Put main effects before their interactions. The order doesn't matter to
-  `adjusted_tests` or `compare`, but for the limit below.
+  `adjusted_tests` or `compare`, but for the limits below. One order may be refused where another
+  isn't, but two that are answered never give an adjusted test different degrees of freedom.
+- **Whole numbers are exact.** If the terms' numbers are all whole and at most 2^53, a column is
+  redundant only if earlier ones imply it exactly. Otherwise only rounding in the other fields can
+  excuse a miss, up to 2e-13 of their values, or their last binary place if a subtraction left them
+  coarse. A column that's nearer than floats can fit, and has no such excuse, fails with
+  `:nearly_implied(column)`. An end beside its start in Unix microseconds does that, if the
+  durations vary by under 70 or so. Measure times from their start, or put categories first.
+- **A rounded copy is redundant, or else a column of its own.** Kilograms beside pounds are
+  redundant if they have 15 digits, and usually a column of noise if they have 12. A later column is
+  put down to such noise only if it matches to about 1%, or up to 10% where there are so many
+  different values that chance can't explain it. Otherwise it's kept, or the fit or its adjusted
+  tests fail with `:nearly_implied`. So an unrelated term can still be lost where it would take the
+  last degree of freedom, as with four different weights, or very rarely the last but one. And on a
+  handful of records, a real relation that's kept only to 1% is refused.
 - **The last category in sorted order is the baseline.** Every category gets a column, so the last
   is normally redundant, and the others are measured from it. R's `lm` measures from the first.
 - **`predict` doesn't guess.** It fails with `:unseen_category("region", "west")` for a new
@@ -105,7 +122,11 @@ usable record had is still refused, and so is `(other)` in a field that has no s
 - **What's determined is decided to a tolerance.** A field of whole numbers up to 2^53 is exact, and
   any other may be off by 2e-14 of each value. So doses of 0.1 and 0.3 average to a category's only
   dose of 0.2. But beside squares of fractional Unix times, a real miss can be that small, and then
-  an undetermined mean or difference gets figures.
+  an undetermined mean or difference gets figures. So it may beside products of whole microseconds,
+  where the miss is 28 digits down.
+- **Fractional Unix times can still hide a column,** since rounding in them could make it up. A
+  run's own slope may be redundant after the time and the elapsed time, and kept if the run is
+  first.
 - **A comparison answers from the fit as it is,** even one that depends on the order of the terms.
   If Unix time in hours comes first and makes the square of the seconds redundant, the means leave
   that square out. Adjusted tests refit, so they notice and fail with `:nearly_implied`.
@@ -120,6 +141,17 @@ usable record had is still refused, and so is `(other)` in a field that has no s
   that closely follows such a curve.
 - Tests and intervals assume independent, normal noise with a constant variance.
 
+There are some smaller limits too:
+
+- A fit that's exact but for rounding in its fields can get tests. An exact fit's difference can be
+  a speck of rounding in place of 0.
+- In an exact fit, leverages very near 1 can rank out of order.
+- An `(other)` with only one record still leads the most influential.
+- Categories that hold `]:` can give two columns one label, and `column` finds the first.
+- One huge record, such as 1e20 in two fields, can hide a column. It can also loosen a relation for
+  every prediction.
+- Comparing all pairs of 2,000 categories can take longer than the fit. A `reference` avoids that.
+
 Time grows as rows × columns², and memory as rows × terms + columns². A combination that never
 occurs costs only its label. A million rows with 34 occupied columns take about a second, and 20,000
 rows with 2,000 take about 20 seconds. With products of Unix times it can take four times as long,
@@ -127,9 +159,10 @@ since each redundant column is checked against the rows. There's no limit unless
 `max_columns` to `fit`, so do that if a field might turn out to hold ids.
 
 A model keeps its usable records' values, at 8 bytes each, for the two questions. Adjusted tests
-take up to one fit's time for each term. A comparison takes a few passes over the rows: on 300,000
-records and 500 columns, 0.3 seconds beside a fit's 20. It can take 10 if a field and its rounded
-copy each have an interaction with 50 categories, and both are fixed. slow/speed.stet times them.
+take up to one fit's time for each term, or two where rounded fields nearly cancel. A comparison
+takes a few passes over the rows: on 300,000 records and 500 columns, 0.3 seconds beside a fit's 20.
+It can take 10 if a field and its rounded copy each have an interaction with 50 categories, and both
+are fixed. slow/speed.stet times them.
 
 ## What's proved
 
@@ -179,7 +212,8 @@ your own types, your program proves the claims that it relies on.
 
 ## What's only tested
 
-All the arithmetic is only tested.
+All the arithmetic is only tested. That includes the check that a column is implied exactly, which
+works modulo a 19-digit prime, and would be fooled by a miss that's a multiple of it.
 
 - Against exact arithmetic, on random data with Unix times, their powers and outcomes near 1e15:
   which columns are redundant, whether a fit is exact, coefficients, residuals, `residual_sd`,
@@ -187,6 +221,13 @@ All the arithmetic is only tested.
   `:nearly_implied`.
 - Against exact arithmetic, on the same data: adjusted tests, means, differences, their standard
   errors, and which are determined.
+- Against exact arithmetic, on random runs with several near clocks, in seconds to microseconds:
+  which columns are redundant or refused, and adjusted degrees of freedom. With fractional clocks
+  too: that no order changes those degrees of freedom.
+- On random trials with a copy that has 11 to 14 digits: that an unrelated term keeps its column and
+  its adjusted test, or is refused.
+- Against the same map coordinates in whole steps: which means and differences are determined.
+- By reading tables back, in units from 1e-120 to 1e120: the digits of estimates and intervals.
 - Against the same records reordered, renamed, in other units and with rounded copies: adjusted
   tests, means and differences.
 - Against the same records with their rare categories renamed by hand: that a pooled model's fit,
