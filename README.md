@@ -93,10 +93,12 @@ usable record had is still refused, and so is `(other)` in a field that has no s
 
 ## Reading the results
 
-- **The order of terms matters.** The intercept is first, and of columns that imply each other, the
-  earlier survives. Put main effects before their interactions. The order doesn't matter to
-  `adjusted_tests` or `compare`, but for the limits below. One order may be refused where another
-  isn't, but two that are answered never give an adjusted test different degrees of freedom.
+- **A record is usable** if it has a value for the outcome and for each field that a term names.
+- **The order of terms matters.** Every model has an intercept. It's first, and of columns that
+  imply each other, the earlier survives. Put main effects before their interactions. The order
+  doesn't matter to `adjusted_tests` or `compare`, but for the limits below. One order may be
+  refused where another isn't, but two that are answered never give an adjusted test different
+  degrees of freedom.
 - **Whole numbers are exact.** If the terms' numbers are all whole and at most 2^53, a column is
   redundant only if earlier ones imply it exactly. Otherwise only rounding in the other fields can
   excuse a miss, up to 2e-13 of their values, or their last binary place if a subtraction left them
@@ -126,7 +128,10 @@ usable record had is still refused, and so is `(other)` in a field that has no s
   where the miss is 28 digits down.
 - **Fractional Unix times can still hide a column,** since rounding in them could make it up. A
   run's own slope may be redundant after the time and the elapsed time, and kept if the run is
-  first.
+  first. Adjusted tests refuse a model that lost it.
+- **A field that only rounding in a whole one could excuse is refused.** Beside whole Unix times,
+  `time / 3600 - start / 3600` is redundant as floats leave it. Saved with 15 digits, it no longer
+  shows its rounding, and `fit` fails with `:nearly_implied`.
 - **A comparison answers from the fit as it is,** even one that depends on the order of the terms.
   If Unix time in hours comes first and makes the square of the seconds redundant, the means leave
   that square out. Adjusted tests refit, so they notice and fail with `:nearly_implied`.
