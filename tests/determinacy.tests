@@ -82,6 +82,26 @@ test "decimals whose average is a category's only dose determine its mean, thoug
   expect pattern(fit_named(records, "dose g dose:g").compare("g")) == "11 1"
 }
 
+fn at_dose(dose: F64) -> Comparison {
+  data = rows("g dose y\na 1 2\na 3 6\na 5 7\nb 2 9\nb 2 11")
+  fit_named(data, "dose g dose:g").compare("g", fixed: Row([("dose", :number(dose))]))
+}
+
+test "a fixed value that may have been rounded counts as a category's only dose" {
+  comparison = at_dose(each(2.0, 2.0000000000000004))
+  expect agrees(comparison.means[0].estimate?.value, 3.75)
+  expect agrees(comparison.means[1].estimate?.value, 10.0)
+
+  gap = comparison.differences[0]
+  expect agrees(gap.estimate?.value, 6.25) and rounds_to(gap.estimate?.standard_error, "1.295")
+  expect rounds_to(gap.t_test?.p_value, "0.04035")
+}
+
+test "a fixed value that's a millionth from a category's only dose leaves it no mean" {
+  comparison = at_dose(2.000001)
+  expect pattern(comparison) == "10 0" and rounds_to(comparison.means[0].estimate?.value, "3.75")
+}
+
 test "decimals that average 0 need no slope, and make no difference to test" {
   data = rows("y x g\n1 0.1 a\n2 0.2 a\n4 -0.3 a\n3 0 b\n5 0 b")
   expect pattern(fit_named(data, "g x:g").compare("g")) == "11 1"

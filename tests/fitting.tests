@@ -1,5 +1,7 @@
-import linfit { categorical, fit, interaction, numeric }
-import ./samples { agrees, estimate, longley_model, plant_model, plants, redundant, rows }
+import linfit { Row, categorical, fit, interaction, numeric }
+import ./samples {
+  agrees, estimate, fit_named, longley_model, plant_model, plants, redundant, rounds_to, rows,
+}
 
 test "Longley's coefficients are the certified ones" {
   model = longley_model()
@@ -79,4 +81,41 @@ test "a model that can't be fitted is refused" {
   expect fit(plants(), "weight", [categorical("group")], max_columns: 3) fails :too_many_columns(3)
   expect fit(rows("y x\n0 0\n1e100 1e-250"), "y", [numeric("x")]) fails :out_of_range
   expect fit(rows("y x\n0 0\n1e-100 1e250"), "y", [numeric("x")]) fails :out_of_range
+}
+
+test "categories are compared and sorted byte by byte, and an empty one counts" {
+  pairs = [("north", 1.0), ("9", 4.0), ("", 7.0), ("North", 10.0), ("10", 15.0), ("north", 3.0)]
+  records = pairs.map(((g, y)) => Row([("y", :number(y)), ("g", :category(g))]))
+  model = fit_named(records, "g")
+  expect model.columns.map(column => column.label)
+    == ["(intercept)", "g[]", "g[10]", "g[9]", "g[North]", "g[north]"]
+  expect redundant(model) == ["g[north]"] and model.residual_df == 1
+  for at, expected in [2.0, 5.0, 13.0, 2.0, 8.0] {
+    expect agrees(model.columns[at].coefficient?.estimate, expected)
+  }
+}
+
+test "a field can't be both a number and a category, and nor can the outcome" {
+  data = rows("x g y\n1 a 2\n2 a 5\n3 b 4\n5 b 9")
+  expect fit(data, "y", [numeric("x"), categorical("x")]) fails :bad_record(0, :not_a_category("x"))
+  expect fit(data, "y", [categorical("y")]) fails :bad_record(0, :not_a_category("y"))
+}
+
+test "a category's interaction with itself has its columns, and contains it" {
+  model = fit_named(rows("g y\na 1\na 3\nb 6\nb 10"), "g:g g")
+  expect agrees(estimate(model, "(intercept)"), 8.0) and agrees(estimate(model, "g[a]:g[a]"), -6.0)
+  expect redundant(model) == ["g[a]:g[b]", "g[b]:g[a]", "g[b]:g[b]", "g[a]", "g[b]"]
+  expect model.tests.map(term => Int(term.df)) == [1, 0]
+
+  adjusted = model.adjusted_tests().tests
+  expect adjusted.map(term => Int(term.df)) == [0, 1]
+  expect agrees(adjusted[1].sum_of_squares, 36.0) and agrees(adjusted[1].f_test?.statistic, 7.2)
+
+  comparison = model.compare("g")
+  expect agrees(comparison.means[0].estimate?.value, 2.0)
+  expect agrees(comparison.means[1].estimate?.value, 8.0)
+
+  gap = comparison.differences[0]
+  expect agrees(gap.estimate?.value, 6.0) and rounds_to(gap.estimate?.standard_error, "2.236")
+  expect rounds_to(gap.t_test?.p_value, "0.1153")
 }

@@ -1,5 +1,5 @@
 import linfit { Row, categorical, fit, interaction, numeric }
-import ./samples { agrees, plant_model, rows }
+import ./samples { agrees, fit_named, plant_model, rows }
 
 fn row(text: Str) -> Row { rows(text)[0] }
 
@@ -93,6 +93,12 @@ test "a record that's incomplete or out of range is refused" {
 
   wide = fit(rows("y x\n1e154 0\n-1e154 0\n1e154 1\n-1e154 1"), "y", [numeric("x")])
   expect wide.predict(row("x\n1e154")) fails :prediction_out_of_range
+}
+
+test "of a record's faults, the first in the terms' order is named" {
+  data = rows("x g y\n1 a 2\n2 a 5\n3 b 4\n5 b 9")
+  expect fit_named(data, "x g").predict(row("x g\n? c")) fails :missing("x")
+  expect fit_named(data, "g x").predict(row("x g\n? c")) fails :unseen_category("g", "c")
 }
 
 test "a shop that was open at just one of three times isn't predicted open at another" {

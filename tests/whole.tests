@@ -14,10 +14,10 @@ fn jobs() -> List<Row> {
 }
 
 // Times in microseconds.
-fn calls() -> List<Row> {
+fn calls(first_start: Int) -> List<Row> {
   var text = "y start end"
   for at, (duration, y) in [(10, 11), (80, 79), (30, 31), (90, 90), (20, 19), (60, 61)] {
-    start = 1_700_000_000_000_000 + 1_000_000 * at
+    start = first_start + 1_000_000 * at
     text.add("\n{y} {start} {start + duration}")
   }
 
@@ -41,7 +41,7 @@ test "a product isn't lost behind two near clocks" {
 }
 
 test "an end time in microseconds isn't taken for its start" {
-  expect fit_named(calls(), "start end") fails :nearly_implied("end")
+  expect fit_named(calls(1_700_000_000_000_000), "start end") fails :nearly_implied("end")
 }
 
 test "columns that near clocks really imply are redundant" {
@@ -64,4 +64,38 @@ test "a field that floats worked out from a whole one is redundant, whichever is
 
   (terms, later) = each(("time hours", "hours"), ("hours time", "time"))
   expect redundant(fit_named(records, terms)) == [later]
+}
+
+test "whole numbers are exact up to 2^53, and may have been rounded beyond it" {
+  // The last of these calls ends at just 2^53.
+  first_start = 9_007_199_249_740_932
+  expect fit_named(calls(first_start), "start end") fails :nearly_implied("end")
+
+  model = fit_named(calls(first_start + 2), "start end")
+  expect redundant(model) == ["end"] and model.residual_df == 4
+  expect rounds_to(model.r_squared, "0.0441")
+}
+
+test "a difference of whole times is redundant as floats leave it, and refused once it's saved" {
+  saved = rows("""
+    y time hours
+    1 1700000000 0
+    3 1700000037 0.0102777777356096
+    2 1700000148 0.0411111110588536
+    5 1700000333 0.092499999969732
+    4 1700000592 0.164444444410037
+    7 1700000925 0.256944444437977
+    """)
+
+  expect fit_named(saved, "time hours") fails :nearly_implied("hours")
+
+  var worked_out = copy saved
+  for edit record in worked_out {
+    :number(time) = record.values["time"] else panic("it's numeric")
+    record.values["hours"] = :number(time / 3600.0 - 1.7e9 / 3600.0)
+  }
+
+  model = fit_named(worked_out, "time hours")
+  expect redundant(model) == ["hours"] and model.residual_df == 4
+  expect rounds_to(estimate(model, "time"), "0.005312")
 }
