@@ -155,6 +155,9 @@ pub fn Design.numeric_fields(self, column: Size) -> List<Text> {
   numbers.map(factor => factor.variable.field)
 }
 
+// The first column of the last term. There has to be one.
+pub fn Design.last_term_start(self) -> Size { @terms[@terms.size - 1].first_column }
+
 // Returns how the terms use a field, or none if they don't.
 pub fn Design.kind_of(self, field: Str) -> Kind? {
   claim match result {

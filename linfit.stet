@@ -15,6 +15,7 @@ import ./influence
 import ./numeric/distributions { t_critical }
 import ./numeric/least_squares { Entry, Matrix, Solution }
 import ./records { Variable, has_category }
+import ./redundancy { Proposal }
 import ./report
 import ./sample { Sample, is_usable, survey, usable_with }
 import ./terms
@@ -315,28 +316,21 @@ pub fn fit<R: Record>(
     matrix.entries.append(row)
   }
 
-  solution = least_squares.solve(
-    matrix,
-    sample.outcomes,
-    column => design.numeric_fields(column),
-  ) catch problem {
-    fail :nearly_implied(design.labels[problem.column])
-  }
-
-  _ = sample.confirm(design, matrix, solution)
+  confirmed = Proposal(design, matrix, sample.outcomes).confirm(sample.observations)
+  solution = confirmed.solution
 
   var columns = List<Column>()
-  for index, label in design.labels {
+  for index, label in confirmed.design.labels {
     columns.push(Column { label, coefficient: inference.coefficient(solution, index) })
   }
 
   influences = List.filled_by(sample.usable.size, row => {
-    influence.measure(solution, matrix.row(row), sample.outcomes[row], sample.usable[row])
+    influence.measure(solution, confirmed.matrix.row(row), sample.outcomes[row], sample.usable[row])
   })
 
   Model {
     columns,
-    tests: inference.test_terms(solution, design),
+    tests: inference.test_terms(solution, confirmed.design),
     usable_rows: sample.usable.size,
     skipped: sample.skipped,
     residual_df: solution.residual_df,
@@ -345,7 +339,7 @@ pub fn fit<R: Record>(
     influences,
     terms,
     sample,
-    design,
-    solution,
+    design: confirmed.design,
+    solution: confirmed.solution,
   }
 }

@@ -1,9 +1,7 @@
 // Finds which records a model can use, and the categories that they have.
 
 import ./categories { Categories, Tally, count_in, is_positive, was_seen }
-import ./design { Design }
 import ./linfit { FitError }
-import ./numeric/least_squares { Matrix, Solution }
 import ./observations { Observations }
 import ./records { Record, RecordProblem, Value, Variable, has_category, read_value }
 import ./terms { Term }
@@ -46,30 +44,6 @@ pub data Sample {
   outcomes: List<F64>,
   categories: Frozen<Categories>,
   observations: Observations,
-}
-
-// Refuses a solution that left out a column which is implied neither exactly nor up to rounding in
-// the fields. Returns whether none of them needed that rounding.
-pub fn Sample.confirm(self, design: Design, matrix: Matrix, solution: Solution) -> Bool
-    fails FitError {
-  doubtful = solution.doubtful_columns(matrix)
-  if doubtful.is_empty() { return true }
-
-  // Exact arithmetic is slow on many columns, and those in the relations nearly always settle it.
-  among_related = @observations.independent_columns(design, matrix, solution.related_columns())
-  inexact = doubtful.filter(column => among_related[column])
-  if inexact.is_empty() { return true }
-
-  rounded = @observations.rounded_fields()
-  unexcused = inexact.filter(column => not solution.has_excuse(column, matrix, rounded))
-  if unexcused.is_empty() { return false }
-
-  among_all = @observations.independent_columns(design, matrix, List.filled(matrix.width, true))
-  if unexcused.first_where(column => among_all[column]) is some(column) {
-    fail :nearly_implied(design.labels[column])
-  }
-
-  unexcused == inexact
 }
 
 pub fn survey<R: Record>(records: [R], outcome: Str, terms: [Term], min_count: Size) -> Sample

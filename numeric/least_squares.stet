@@ -1,4 +1,5 @@
-// Solves least-squares problems, and leaves out each column that earlier ones imply.
+// Solves least-squares problems, and leaves out each column that earlier ones seem to imply.
+// redundancy.stet has the rule for whether they really do.
 
 part averages, determinacy, excuses, refinement, relations
 
@@ -7,8 +8,9 @@ import random
 import ./householder { Reflection, Triangle, add_multiple, back_substitute, forward_substitute }
 import ./precise { Precise }
 
-// A column is implied by others if changing each of them by this share of its length would make
-// that exactly so. It allows for rounding here, and for data that was saved with 15 digits.
+// The factoring proposes to leave out a column if changing it and the ones that make it up by this
+// share of their lengths would make it implied. That's only the first step of the rule in
+// redundancy.stet. It allows for rounding here, and for data that was saved with 15 digits.
 const tolerance = 2e-14
 
 // If the value was rounded, `remainder` is what that left out. Only the refinement needs it.
@@ -151,10 +153,13 @@ spec fn are_accounted_for(columns: [Column], dependences: [Dependence]) -> Bool 
 pub spec fn Solution.survivors(self) -> [Bool] { @columns.map(column => column is :kept(_, _)) }
 
 // Finds the coefficients that bring the matrix's rows closest to the outcomes. `fields_of` names
-// the numeric fields that a column is the product of, with a square's field twice. It judges
-// by the columns' lengths, so the caller has to confirm its doubtful_columns.
-pub fn solve(matrix: Matrix, outcomes: [F64], fields_of: pure fn(Size) -> List<Text>) -> Solution
-    fails NearlyImplied {
+// the numeric fields that a column is the product of, with a square's field twice. Its choice
+// of columns isn't final, so call it through redundancy.stet's Proposal.
+pub fn solve_by_lengths(
+  matrix: Matrix,
+  outcomes: [F64],
+  fields_of: pure fn(Size) -> List<Text>,
+) -> Solution fails NearlyImplied {
   require matrix.entries.size == outcomes.size * matrix.row_size
   claim if succeeds { result.survivors().size == matrix.width }
   claim if succeeds {
@@ -279,6 +284,8 @@ fn reduce(matrix: Matrix, exponents: [Int?], scaled_outcomes: [F64]) -> Triangle
 
 // The number of columns that were kept.
 pub fn Solution.rank(self) -> Size { @basis.lengths.size }
+
+pub fn Solution.is_kept(self, column: Size) -> Bool { @columns[column] is :kept(_, _) }
 
 // The residuals' sum of squares, as a share of the outcomes' own about any intercept.
 pub fn Solution.unexplained_share(self) -> F64 {

@@ -11,7 +11,7 @@ fn matrix_of(columns: [List<F64>]) -> Matrix {
 
 // Each column is a field of its own.
 fn solved(columns: [List<F64>], outcomes: [F64]) -> Solution {
-  solve(matrix_of(columns), outcomes, column => ["{column}"])
+  solve_by_lengths(matrix_of(columns), outcomes, column => ["{column}"])
 }
 
 fn kept(columns: [List<F64>]) -> List<Bool> {
