@@ -1,4 +1,9 @@
 // Tests each term for what it adds to all the terms that don't contain it.
+//
+// The term is refitted last, after those others, so it makes no difference which columns the full
+// model left out. But near the tolerance, the others' order can decide which columns a refit keeps.
+// So the degrees of freedom are always those of a standard order, or the exact ones if that order
+// is refused. The caller's order may supply the figures, but only if it has the same.
 
 import ./design { Design }
 import ./inference { TermTest, term_test }
@@ -15,11 +20,8 @@ pub data AdjustedTests { tests: List<TermTest> }
 // The tests, as a table for a person to read.
 pub fn AdjustedTests.summary(self) -> Text { report.term_table(@tests) }
 
-// The model whose terms are tested.
-type Whole { terms: [Term], sample: read Sample, design: read Design, solution: read Solution }
-
-// Where columns cancel enough to lose this share, it matters which of two rounded copies is kept.
-const sensitive_share = 1e-4
+// The model whose terms are tested. They're in the caller's order.
+type FullModel { terms: [Term], sample: read Sample, design: read Design, solution: read Solution }
 
 internal fn test_terms(
   terms: [Term],
@@ -27,60 +29,83 @@ internal fn test_terms(
   design: Design,
   solution: Solution,
 ) -> AdjustedTests fails FitError {
-  whole = Whole { terms, sample, design, solution }
-  standard = whole.standard_order()
-  AdjustedTests { tests: terms.map(term => whole.test_term(term, standard)) }
-}
-
-// An order that doesn't depend on the caller's. Easy terms are first, so that no columns have to
-// cancel to stand in for them. Of two copies, the one that other terms multiply is first.
-fn Whole.standard_order(self) -> List<Term> {
-  var keyed = @terms.map(term => {
-    uses = @terms.count(other => other.contains(term))
-    ((@sample.observations.difficulty(term), -uses, term.name()), term)
+  full = FullModel { terms, sample, design, solution }
+  standard_order = full.standard_order()
+  tests = terms.map(term => {
+    refit = full.answering_refit(term, standard_order)
+    (df, explained) = refit.solution.added_from(refit.design.last_term_start(), refit.matrix)
+    term_test(term.name(), df, explained, solution)
   })
 
-  keyed.sort_by(((key, _)) => key)
-  keyed.map(((_, term)) => term)
+  AdjustedTests { tests }
 }
 
-// Near the tolerance, the order of the other terms can decide which columns are kept. So the
-// degrees of freedom are always the standard order's, or the exact ones if that order is refused.
-fn Whole.test_term(self, term: Term, standard: [Term]) -> TermTest fails FitError {
-  first = @refit(term, standard).confirm(@sample.observations) catch :nearly_implied(label) {
-    return @test_by_counts(term) else fail :nearly_implied(label)
+// What came of a refit in the standard order.
+type Standing =
+  | settled(Confirmed)
+  // It dropped a rounded copy, and columns cancel so far that it matters which copy is kept.
+  | sensitive(Confirmed)
+  // It and the full model disagree on how many columns to keep.
+  | disputed(Confirmed)
+  | refused(column: Text)
+
+// Returns the refit that a term's test is taken from.
+fn FullModel.answering_refit(self, term: Term, standard_order: [Term]) -> Confirmed fails FitError {
+  observations = @sample.observations
+  match take @standing(term, standard_order) {
+    :settled(standard) => standard
+    // The caller's order chooses between the copies, unless its own choice can't be confirmed.
+    :sensitive(standard) => {
+      proposal = @callers_refit(term)
+      agreeing_with(standard, proposal.confirm(observations) catch _ { return standard })
+    }
+    // The dispute is harmless only if the caller's order agrees with both sides.
+    :disputed(standard) => agreeing_with(standard, @callers_refit(term).confirm(observations))
+    // Exact arithmetic takes the standard order's place.
+    :refused(column) => {
+      proposal = @refit(term, @terms)
+      if @disputed_column(term, proposal.kept_labels()) is not none { fail :nearly_implied(column) }
+      proposal.confirm_counts(observations) else fail :nearly_implied(column)
+    }
+  }
+}
+
+// Where columns cancel enough to lose this share, it matters which of two rounded copies is kept.
+const sensitive_share = 1e-4
+
+fn FullModel.standing(self, term: Term, standard_order: [Term]) -> Standing fails FitError {
+  refit = @refit(term, standard_order).confirm(@sample.observations) catch :nearly_implied(column) {
+    return :refused(column)
   }
 
-  is_sensitive = first.grounds == :rounding
-    and max(first.solution.rounding, @solution.rounding) > sensitive_share
-  is_disputed = @dispute(term, kept_labels(first.design, first.solution)) is not none
-  if not is_sensitive and not is_disputed { return @tested(term, first) }
+  if @disputed_column(term, kept_labels(refit.design, refit.solution)) is not none {
+    :disputed(refit)
+  } else if refit.grounds == :rounding
+      and max(refit.solution.rounding, @solution.rounding) > sensitive_share {
+    :sensitive(refit)
+  } else {
+    :settled(refit)
+  }
+}
 
-  // The caller's order chooses between copies, so long as that changes no degrees of freedom.
+// Refits in the caller's order, and refuses if that's in dispute with the full model.
+fn FullModel.callers_refit(self, term: Term) -> Proposal fails FitError {
   proposal = @refit(term, @terms)
-  if @dispute(term, proposal.kept_labels()) is some(label) { fail :nearly_implied(label) }
-  second = proposal.confirm(@sample.observations) catch problem {
-    if is_disputed { fail problem }
-    return @tested(term, first)
+  if @disputed_column(term, proposal.kept_labels()) is some(column) { fail :nearly_implied(column) }
+  proposal
+}
+
+// Returns the caller's refit, and refuses if it gives the term other degrees of freedom.
+fn agreeing_with(standard: Confirmed, take callers: Confirmed) -> Confirmed fails FitError {
+  if surplus_label(own_labels(standard), own_labels(callers)) is some(column) {
+    fail :nearly_implied(column)
   }
 
-  (ours, theirs) = (own_labels(first), own_labels(second))
-  if ours.size > theirs.size { fail :nearly_implied(disputed(ours, theirs)) }
-  if theirs.size > ours.size { fail :nearly_implied(disputed(theirs, ours)) }
-  @tested(term, second)
+  callers
 }
 
-// Refits in the caller's order, and answers if that keeps as many columns as exact arithmetic
-// would.
-fn Whole.test_by_counts(self, term: Term) -> TermTest? fails FitError {
-  proposal = @refit(term, @terms)
-  if @dispute(term, proposal.kept_labels()) is not none { return none }
-  @tested(term, try proposal.confirm_counts(@sample.observations))
-}
-
-// Fits the term last, after those that don't contain it, so that it makes no difference which
-// columns the whole model left out.
-fn Whole.refit(self, term: Term, order: [Term]) -> Proposal fails FitError {
+// Fits the term last, after those in this order that don't contain it.
+fn FullModel.refit(self, term: Term, order: [Term]) -> Proposal fails FitError {
   others = order.filter(other => not other.contains(term))
   design = Design.new(others + [term], @sample.categories, @design.labels.size)
     else panic("some of the terms have no more columns than all of them")
@@ -88,22 +113,15 @@ fn Whole.refit(self, term: Term, order: [Term]) -> Proposal fails FitError {
   Proposal(design, matrix, @sample.outcomes)
 }
 
-// With every term in it, a refit is the whole model in another order. If that changes how many
-// columns are kept, one is so near the tolerance that the order decides it. Returns its label.
-fn Whole.dispute(self, term: Term, kept: [Text]) -> Text? {
+// A refit should keep no more columns than the full model, and just as many if it has every term.
+// Otherwise one is so near the tolerance that the order decides it, and this returns its label.
+fn FullModel.disputed_column(self, term: Term, kept: [Text]) -> Text? {
   has_every_term = @terms.all(other => term.contains(other) or not other.contains(term))
-  if kept.size > @solution.rank() {
-    disputed(kept, kept_labels(@design, @solution))
-  } else if kept.size < @solution.rank() and has_every_term {
-    disputed(kept_labels(@design, @solution), kept)
-  } else {
-    none
+  if kept.size == @solution.rank() or (kept.size < @solution.rank() and not has_every_term) {
+    return none
   }
-}
 
-fn Whole.tested(self, term: Term, refit: Confirmed) -> TermTest fails FitError {
-  (df, explained) = refit.solution.added_from(refit.design.last_term_start(), refit.matrix)
-  term_test(term.name(), df, explained, @solution)
+  surplus_label(kept, kept_labels(@design, @solution))
 }
 
 // The labels of the tested term's own kept columns.
@@ -111,8 +129,23 @@ fn own_labels(refit: Confirmed) -> List<Text> {
   kept_labels(refit.design, refit.solution, refit.design.last_term_start())
 }
 
-// Returns the last label that's in the longer list more often than in the shorter.
-fn disputed(more: [Text], fewer: [Text]) -> Text {
+// Returns the last label that the longer list has more often, or none if neither is longer.
+fn surplus_label(a: [Text], b: [Text]) -> Text? {
+  if a.size == b.size { return none }
+
+  (more, fewer) = if a.size > b.size { (a, b) } else { (b, a) }
   more.last_where(label => more.count(each => each == label) > fewer.count(each => each == label))
     else panic("the longer list has more of some label")
+}
+
+// An order that doesn't depend on the caller's. Easy terms are first, so that no columns have to
+// cancel to stand in for them. Of two copies, the one that other terms multiply is first.
+fn FullModel.standard_order(self) -> List<Term> {
+  var keyed = @terms.map(term => {
+    uses = @terms.count(other => other.contains(term))
+    ((@sample.observations.difficulty(term), -uses, term.name()), term)
+  })
+
+  keyed.sort_by(((key, _)) => key)
+  keyed.map(((_, term)) => term)
 }
