@@ -2,7 +2,6 @@
 
 import ./design { Design }
 import ./numeric/least_squares { Changes, Matrix, Rounded }
-import ./numeric/modular { Cell, Residue, residue_of }
 import ./records { Record, RecordProblem, Row, Value, Variable }
 import ./terms { Term }
 
@@ -26,7 +25,7 @@ fn Field.value(self, index: Size) -> Value? {
   :category(@seen.key_at(try @positions.get(index)))
 }
 
-pub type Observations { size: Size, fields: Map<Text, Field> }
+pub type Observations { pub readonly size: Size, fields: Map<Text, Field> }
 
 pub fn Observations.new(variables: [Variable]) -> Observations {
   Observations { size: 0, fields: Map.of(variables, variable => (variable.field, Field {})) }
@@ -43,6 +42,13 @@ pub fn Observations.add(edit self, values: [Value]) {
       :missing => panic("a usable record misses no value")
     }
   }
+}
+
+// Returns a field's number in each record. It's empty for a categorical field.
+pub fn Observations.numbers(self, field: Str) -> [F64] {
+  from self
+
+  @fields[field].numbers
 }
 
 // Returns a row for each record. The design's terms have to be among those that were fitted.
@@ -135,50 +141,6 @@ fn extent(numbers: [F64]) -> (F64, F64) {
 
 // Floats hold every whole number up to 2^53, so those are taken as they are.
 fn may_be_rounded(x: F64) -> Bool { x != x.round() or x.abs() > F64(1 << 53) }
-
-// Returns which of the chosen columns exact arithmetic would keep, if there were no others. The
-// matrix has the design's rows, but its products may have lost digits, so they're worked out again.
-pub fn Observations.independent_columns(
-  self,
-  design: Design,
-  matrix: Matrix,
-  chosen: [Bool],
-) -> List<Bool> {
-  // Most columns of an interaction can be empty, so only those with an entry get a place.
-  var has_place = List.filled(matrix.width, false), places = List<Size>(), count = 0
-  for entry in matrix.entries { has_place[entry.column] = chosen[entry.column] }
-  for column in 0..matrix.width {
-    places.push(count)
-    count += Int(has_place[column])
-  }
-
-  factors = matrix.row(0).map(entry => {
-    names = design.numeric_fields(entry.column)
-    names.map(name => @fields.position(name) else panic("a term's fields are all observed"))
-  })
-
-  independent = modular.independent_columns(count, @size, index => {
-    var cells = List<Cell>()
-    for slot, entry in matrix.row(index) {
-      if not has_place[entry.column] { continue }
-      cells.push(Cell { column: places[entry.column], value: @product(factors[slot], index) })
-    }
-
-    cells
-  })
-
-  List.filled_by(matrix.width, column => has_place[column] and independent[places[column]])
-}
-
-// The product of a record's numbers in the fields at these positions.
-fn Observations.product(self, positions: [Int], index: Size) -> Residue {
-  var product: Residue = 1
-  for at in positions {
-    product = modular.times(product, residue_of(@fields.value_at(at).numbers[index]))
-  }
-
-  product
-}
 
 // Ranks a term by how much trouble it can give floats: by how many numbers it multiplies, how many
 // leading bits their values share, and how many of them may have been rounded.

@@ -3,7 +3,7 @@
 // The factoring proposes to leave out each column that the kept ones before it make up, to within
 // a tolerance of their lengths. Nearness isn't enough, so such a column is redundant only if:
 //
-// - earlier columns imply it exactly (numeric/modular.stet), or
+// - earlier columns imply it exactly (exactness.stet), or
 // - rounding in the fields accounts for what it misses by (numeric/excuses.stet). Whole numbers
 //   have no rounding, so they excuse nothing.
 //
@@ -12,6 +12,7 @@
 // (numeric/relations.stet).
 
 import ./design { Design }
+import ./exactness
 import ./linfit { FitError }
 import ./numeric/least_squares { Matrix, Solution }
 import ./observations { Observations }
@@ -78,7 +79,8 @@ fn Proposal.grounds(self, observations: Observations) -> Grounds fails FitError 
   if doubtful.is_empty() { return :implied_exactly }
 
   // Exact arithmetic is slow on many columns, and those in the relations nearly always settle it.
-  among_related = observations.independent_columns(@design, @matrix, @solution.related_columns())
+  among_related =
+    exactness.kept_columns(@design, @matrix, observations, @solution.related_columns())
   inexact = doubtful.filter(column => among_related[column])
   if inexact.is_empty() { return :implied_exactly }
 
@@ -88,7 +90,7 @@ fn Proposal.grounds(self, observations: Observations) -> Grounds fails FitError 
 
   // A column may yet be implied exactly, with the help of one whose part floats couldn't see.
   if not unexcused.is_empty() {
-    among_all = @independent_columns(observations)
+    among_all = @exactly_kept(observations)
     if unexcused.first_where(column => among_all[column]) is some(column) {
       fail refusal(@design, column)
     }
@@ -102,17 +104,17 @@ fn Proposal.grounds(self, observations: Observations) -> Grounds fails FitError 
 // as exact arithmetic would keep, in that term and in all. If the term has none, the others don't
 // matter. Returns none if the counts differ.
 pub fn Proposal.confirm_counts(take self, observations: Observations) -> Confirmed? {
-  independent = @independent_columns(observations)
+  exact = @exactly_kept(observations)
   start = @design.last_term_start()
-  df = independent[start..].count(is_kept => is_kept)
+  df = exact[start..].count(is_kept => is_kept)
   if kept_labels(@design, @solution, start).size != df { return none }
-  if df > 0 and @solution.rank() != independent.count(is_kept => is_kept) { return none }
+  if df > 0 and @solution.rank() != exact.count(is_kept => is_kept) { return none }
   Confirmed { design: @design, matrix: @matrix, solution: @solution, grounds: :exact_counts }
 }
 
 // Returns whether exact arithmetic would keep each column.
-fn Proposal.independent_columns(self, observations: Observations) -> List<Bool> {
-  observations.independent_columns(@design, @matrix, List.filled(@matrix.width, true))
+fn Proposal.exactly_kept(self, observations: Observations) -> List<Bool> {
+  exactness.kept_columns(@design, @matrix, observations, List.filled(@matrix.width, true))
 }
 
 fn refusal(design: Design, column: Size) -> FitError { :nearly_implied(design.labels[column]) }
