@@ -9,6 +9,7 @@ import ./design { Design }
 import ./inference { TermTest, term_test }
 import ./linfit { FitError }
 import ./numeric/least_squares { Solution }
+import ./ordering
 import ./redundancy { Confirmed, Proposal, kept_labels }
 import ./report
 import ./sample { Sample }
@@ -30,7 +31,7 @@ internal fn test_terms(
   solution: Solution,
 ) -> AdjustedTests fails FitError {
   full = FullModel { terms, sample, design, solution }
-  standard_order = full.standard_order()
+  standard_order = ordering.standard_order(terms, sample.observations)
   tests = terms.map(term => {
     refit = full.answering_refit(term, standard_order)
     (df, explained) = refit.solution.added_from(refit.design.last_term_start(), refit.matrix)
@@ -136,16 +137,4 @@ fn surplus_label(a: [Text], b: [Text]) -> Text? {
   (more, fewer) = if a.size > b.size { (a, b) } else { (b, a) }
   more.last_where(label => more.count(each => each == label) > fewer.count(each => each == label))
     else panic("the longer list has more of some label")
-}
-
-// An order that doesn't depend on the caller's. Easy terms are first, so that no columns have to
-// cancel to stand in for them. Of two copies, the one that other terms multiply is first.
-fn FullModel.standard_order(self) -> List<Term> {
-  var keyed = @terms.map(term => {
-    uses = @terms.count(other => other.contains(term))
-    ((@sample.observations.difficulty(term), -uses, term.name()), term)
-  })
-
-  keyed.sort_by(((key, _)) => key)
-  keyed.map(((_, term)) => term)
 }

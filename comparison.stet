@@ -8,6 +8,7 @@ import ./numeric/holm
 import ./numeric/least_squares { Average, Contrast, Measure, Solution }
 import ./records { RecordProblem, Row }
 import ./report
+import ./rounding
 import ./sample { Sample }
 
 pub type ComparisonError =
@@ -100,8 +101,14 @@ internal fn compare(
 
   pairs = pairs_of(categories.size, reference_place)
   measures = {
-    rounded = observations.rounded(design, fixed)
-    average = Average(observations.matrix(design), changes, design.steps(field), rounded)
+    average = Average(
+      observations.matrix(design),
+      changes,
+      design.steps(field),
+      rounding.rounded_fields(observations, fixed),
+      column => design.numeric_fields(column),
+    )
+
     contrasts = pairs.map(((place, less)) => Contrast { place, less })
     solution.measure(average, categories.size, contrasts)
   } catch problem {

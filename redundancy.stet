@@ -5,7 +5,7 @@
 //
 // - earlier columns imply it exactly (exactness.stet), or
 // - rounding in the fields accounts for what it misses by (numeric/excuses.stet). Whole numbers
-//   have no rounding, so they excuse nothing.
+//   have no rounding, so they excuse nothing (rounding.stet).
 //
 // Any other is too near to fit and not near enough to drop, and is refused as nearly implied. The
 // factoring refuses one by itself if it's near only because products are long
@@ -16,6 +16,7 @@ import ./exactness
 import ./linfit { FitError }
 import ./numeric/least_squares { Matrix, Solution }
 import ./observations { Observations }
+import ./rounding
 
 // The factoring's choice of columns. Its solution is private, so that no figure can be taken from
 // it until it's confirmed.
@@ -84,8 +85,9 @@ fn Proposal.grounds(self, observations: Observations) -> Grounds fails FitError 
   inexact = doubtful.filter(column => among_related[column])
   if inexact.is_empty() { return :implied_exactly }
 
-  rounded = observations.rounded_fields()
-  unexcused = inexact.filter(column => not @solution.has_excuse(column, @matrix, rounded))
+  rounded = rounding.rounded_fields(observations).keys()
+  shares = Map.of(rounded, field => (field, rounding.share_in_fit(observations, field)))
+  unexcused = inexact.filter(column => not @solution.has_excuse(column, @matrix, shares))
   is_any_excused = unexcused.size < inexact.size
 
   // A column may yet be implied exactly, with the help of one whose part floats couldn't see.

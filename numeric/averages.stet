@@ -11,19 +11,19 @@ pub type Average {
   changes: Changes,
   // For each column, how far its entries move when the field has its next category.
   steps: List<Size>,
-  rounded: Rounded,
+  rounded: RoundedFactors,
   entries: List<Entry> = [],
   // The average of each of those entries' absolute values.
   sizes: List<Entry> = [],
 }
 
-// For each column, the fields in its product that may have been rounded, with a square's twice.
-// They're numbered from 0 up to `count`.
-pub data Rounded { count: Size, fields: List<List<Size>> }
+// For each column, the factors in its product that may have been rounded, with a square's twice.
+// Each is its field's position among the `count` rounded ones, since names are slow to look up.
+type RoundedFactors { count: Size, by_column: List<List<Size>> }
 
 // The share of itself that an entry in this column may be off by.
-fn Rounded.share(self, column: Size) -> F64 {
-  tolerance * F64(@fields[column].size) + precise_tolerance
+fn RoundedFactors.share(self, column: Size) -> F64 {
+  tolerance * F64(@by_column[column].size) + precise_tolerance
 }
 
 // The average with the field's category at this place, less the average with it at another.
@@ -35,12 +35,19 @@ pub data Measure { value: F64, unit_error: F64 }
 // A figure is too large or small for a float, or floats can't tell whether it's determined.
 pub type Unmeasurable = out_of_range | unsettled
 
+// `fields_of` names the numeric fields that a column is the product of, with a square's twice.
 pub fn Average.new(
   take matrix: Matrix,
   take changes: Changes,
   take steps: List<Size>,
-  take rounded: Rounded,
+  rounded_fields: Set<Text>,
+  fields_of: pure fn(Size) -> List<Text>,
 ) -> Average fails Unmeasurable {
+  by_column = List.filled_by(matrix.width, column => {
+    fields_of(column).filter_map(field => rounded_fields.position(field).map(at => Size(at)))
+  })
+
+  rounded = RoundedFactors { count: rounded_fields.size, by_column }
   var average = Average { matrix, changes, steps, rounded }
   unchanged = List
     .filled_by(average.matrix.row_size, slot => slot)

@@ -77,14 +77,14 @@ fn Dependence.lengths(self, basis: Basis) -> List<F64> {
 }
 
 // Columns that share a field are rounded together, so their changes may cancel.
-simd fn Relation.miss(self, row: [Entry], rounded: Rounded) -> Miss {
+simd fn Relation.miss(self, row: [Entry], rounded: RoundedFactors) -> Miss {
   var total = Precise {}, size = 0.0, changes = List.filled(rounded.count, 0.0)
   for entry in row {
     :kept(position, exponent) = @columns[entry.column] else continue
     part = @weights[position].times(entry.scaled(exponent))
     total.add(part)
     size += part.high.abs()
-    for field in rounded.fields[entry.column] { changes[field] += part.high }
+    for field in rounded.by_column[entry.column] { changes[field] += part.high }
   }
 
   moved = changes.sum(change => change.abs())
@@ -225,7 +225,7 @@ fn Solution.relations(self, average: Average) -> List<Relation> {
   var is_rounded = List<Bool>()
   for column, decided in @columns {
     if decided is :kept(_, _) {
-      is_rounded.push(not average.rounded.fields[column].is_empty())
+      is_rounded.push(not average.rounded.by_column[column].is_empty())
     }
   }
 
@@ -233,7 +233,7 @@ fn Solution.relations(self, average: Average) -> List<Relation> {
   for dependence in @dependences {
     lengths = dependence.lengths(@basis)
     least = close_enough * lengths.sum()
-    has_rounding = not average.rounded.fields[dependence.column].is_empty()
+    has_rounding = not average.rounded.by_column[dependence.column].is_empty()
       or List.filled_by(lengths.size, k => is_rounded[k] and lengths[k] > least).has(true)
     if has_rounding { inexact.push(dependence) } else { exact.push(dependence) }
   }

@@ -7,7 +7,7 @@ part of least_squares
 
 // The share of its values that a rounded field may be off by. It's more than the tolerance, which a
 // copy and its original would have between them, since here the original may have none.
-const field_tolerance = most_overstatement * tolerance
+pub const field_tolerance = most_overstatement * tolerance
 
 // A kept column's rounding may excuse only a share of its own part in a relation, which is the part
 // that no other column could stand in for. Columns cancel in pairs, so a pair excuses twice this.
@@ -38,14 +38,14 @@ pub fn Solution.related_columns(self) -> List<Bool> {
   @columns.map(column => if column is :kept(k, _) { has_part[k] } else { column is :implied })
 }
 
-// Whether rounding accounts for what a doubtful column misses by. `rounded` has the fields that may
-// have been rounded, each with the share of its size that it's seen to be off by, or else 0.
-pub fn Solution.has_excuse(self, column: Size, matrix: Matrix, rounded: Map<Text, F64>) -> Bool {
+// Whether rounding accounts for what a doubtful column misses by. `shares` has the share of its
+// values that each rounded field may be off by. Other fields are exact.
+pub fn Solution.has_excuse(self, column: Size, matrix: Matrix, shares: Map<Text, F64>) -> Bool {
   dependence = @dependences.first_where(each => each.column == column) else panic("it's doubtful")
   rough = dependence.weights.map(weight => weight.value())
   lengths = length_of(dependence.along) + @basis.combined_length(rough)
   at_most = dependence.rest + 4.0 * F64.epsilon() * lengths
-  if at_most <= @rounding_in(dependence, rough, rounded)
+  if at_most <= @rounding_in(dependence, rough, shares)
       and @is_beyond_chance(at_most, dependence, rough, matrix) {
     return true
   }
@@ -58,7 +58,7 @@ pub fn Solution.has_excuse(self, column: Size, matrix: Matrix, rounded: Map<Text
 
   miss = left + F64.epsilon().powi(2) * lengths
   refined = weights.map(weight => weight.value())
-  miss <= @rounding_in(dependence, refined, rounded)
+  miss <= @rounding_in(dependence, refined, shares)
     and @is_beyond_chance(miss, dependence, refined, matrix)
 }
 
@@ -67,11 +67,14 @@ fn Solution.rounding_in(
   self,
   dependence: Dependence,
   weights: [F64],
-  rounded: Map<Text, F64>,
+  shares: Map<Text, F64>,
 ) -> F64 {
-  @basis.sensitivity(dependence.along, weights, dependence.fields, field => {
-    rounded.get(field).map(seen => max(seen, field_tolerance)) else 0.0
-  })
+  @basis.sensitivity(
+    dependence.along,
+    weights,
+    dependence.fields,
+    field => shares.get(field) else 0.0,
+  )
 }
 
 // A copy that's rounded just too coarsely to be implied adds only noise to its original. Rounding
