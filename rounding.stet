@@ -1,6 +1,6 @@
 // Finds which fields may have been rounded, and how far a fit lets each of them be off.
 
-import ./numeric/least_squares { field_tolerance }
+import ./numeric/allowances { accidental_places, coarsest_accidental_place, fit_field_share }
 import ./observations { Extent, Observations }
 import ./records { Row }
 
@@ -23,8 +23,8 @@ fn may_be_rounded(x: F64) -> Bool { x != x.round() or x.abs() > F64(1 << 53) }
 
 // The share of its values that a fit lets a rounded field be off by.
 pub fn share_in_fit(observations: Observations, field: Str) -> F64 {
-  visible = visible_rounding(observations, field) else return field_tolerance
-  max(visible, field_tolerance)
+  visible = visible_rounding(observations, field) else return fit_field_share
+  max(visible, fit_field_share)
 }
 
 // A difference of larger numbers, such as time / 3600 - start / 3600, is off by its last binary
@@ -37,7 +37,8 @@ fn visible_rounding(observations: Observations, field: Str) -> F64? {
   }
 
   Extent { largest, range } = observations.extent(field)
-  if place <= 1e-6 * range { 4.0 * place / largest } else { none }
+  is_accidental = place <= coarsest_accidental_place * range
+  if is_accidental { accidental_places * place / largest } else { none }
 }
 
 // The largest power of two that divides a number.

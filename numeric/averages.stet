@@ -23,7 +23,7 @@ type RoundedFactors { count: Size, by_column: List<List<Size>> }
 
 // The share of itself that an entry in this column may be off by.
 fn RoundedFactors.share(self, column: Size) -> F64 {
-  tolerance * F64(@by_column[column].size) + precise_tolerance
+  allowances.comparison_field_share * F64(@by_column[column].size) + allowances.precise_tolerance
 }
 
 // The average with the field's category at this place, less the average with it at another.

@@ -7,9 +7,6 @@
 
 part of least_squares
 
-// The share of a sum's terms that it may be off by, when it's worked out with 32 digits.
-const precise_tolerance = tolerance * tolerance
-
 // A sum of columns that comes to 0, up to rounding, in each of the matrix's rows.
 type Relation {
   dependences: List<Dependence>,
@@ -46,7 +43,7 @@ fn Relation.new(dependences: [Dependence], solution: Solution, average: Average)
   }
 
   // Later columns take part too, or the order of the terms would decide what counts as rounding.
-  arithmetic = precise_tolerance * F64(dependences.size)
+  arithmetic = allowances.precise_tolerance * F64(dependences.size)
   _ = refine(edit weights, solution.basis, matrix, solution.columns, arithmetic, row => {
     combine(shares, implied, matrix.row(row))
   })
@@ -63,9 +60,10 @@ fn Relation.new(dependences: [Dependence], solution: Solution, average: Average)
     misses.push(miss)
   }
 
-  // A row that settles a weight by itself shows no miss, though it may be as far off as any other.
+  // A row that settles a weight by itself shows no miss, though it may be as far off as any other,
+  // or as the fit allowed.
   doubts = misses.map(miss => {
-    miss.amount + field_tolerance * miss.moved + min(2.0 * worst_row, close_enough * miss.moved)
+    miss.amount + allowances.fit_field_share * miss.moved + usual_miss(worst_row, miss.moved)
   })
 
   Relation { ..relation, worst_row, slack: amounts.sqrt() + roundings.sqrt() + arithmetic, doubts }
@@ -88,12 +86,14 @@ simd fn Relation.miss(self, row: [Entry], rounded: RoundedFactors) -> Miss {
   }
 
   moved = changes.sum(change => change.abs())
-  rounding = tolerance * moved + precise_tolerance * size
-  Miss { amount: total.value().abs(), rounding: rounding + @usual_miss(size), moved }
+  rounding = allowances.comparison_field_share * moved + allowances.precise_tolerance * size
+  Miss { amount: total.value().abs(), rounding: rounding + usual_miss(@worst_row, size), moved }
 }
 
 // Any row may be about as far off as the matrix's own are, unless its parts are too small for that.
-fn Relation.usual_miss(self, size: F64) -> F64 { min(2.0 * @worst_row, close_enough * size) }
+fn usual_miss(worst_row: F64, size: F64) -> F64 {
+  min(allowances.worst_row_margin * worst_row, allowances.most_usual_miss * size)
+}
 
 // A contrast that's yet to be judged, and the unit_error of its row. One that's presumed to be
 // determined is only screened, since a pass over the records for every pair would be slow.
@@ -113,9 +113,12 @@ fn Relation.screen(self, average: Average, candidate: Candidate) -> Bool? fails 
   if not size.is_finite() { fail :out_of_range }
 
   // What the matrix's rows are off by is noise in the weights, with a standard error of its own.
-  noise = candidate.unit_error * (8.0 * @worst_row + @arithmetic)
-  if amount <= noise + precise_tolerance * size { return true }
-  if amount > rounding + @usual_miss(size) + 2.0 * candidate.unit_error * @slack { return false }
+  noise = candidate.unit_error * (allowances.noise_standard_errors * @worst_row + @arithmetic)
+  if amount <= noise + allowances.precise_tolerance * size { return true }
+
+  // The records could excuse no more than this, even if all their rounding fell the same way.
+  in_weights = allowances.weight_noise_margin * candidate.unit_error * @slack
+  if amount > rounding + usual_miss(@worst_row, size) + in_weights { return false }
   none
 }
 
@@ -146,16 +149,18 @@ fn Relation.is_kept_by_records(
 ) -> Bool {
   count = average.matrix.height()
   total = F64(count) * combine(@weights, @columns, average.row(candidate.contrast)).value().abs()
-  var excused = 0.0, allowed = F64(count) * 2.0 * @noise_in(candidate, average, solution)
+  noise = @noise_in(candidate, average, solution)
+  var excused = 0.0, allowed = F64(count) * allowances.weight_noise_margin * noise
   for index in 0..count {
     row = average.contrasted(average.changed_row(index), candidate.contrast)
     miss = @miss(row, average.rounded)
     allowed += miss.rounding
-    if 2.0 * miss.amount <= miss.rounding {
-      excused += 2.0 * miss.amount + @arithmetic
+    most_excused = allowances.own_miss_margin * miss.amount
+    if most_excused <= miss.rounding {
+      excused += most_excused + @arithmetic
     } else if excused < total {
-      in_weights = 2.0 * solution.leverage_at(row).sqrt() * @slack
-      excused += min(2.0 * miss.amount, miss.rounding + in_weights)
+      in_weights = allowances.weight_noise_margin * solution.leverage_at(row).sqrt() * @slack
+      excused += min(most_excused, miss.rounding + in_weights)
     }
 
     if min(excused, allowed) >= total { return true }
@@ -232,7 +237,7 @@ fn Solution.relations(self, average: Average) -> List<Relation> {
   var exact = List<Dependence>(), inexact = List<Dependence>()
   for dependence in @dependences {
     lengths = dependence.lengths(@basis)
-    least = close_enough * lengths.sum()
+    least = allowances.least_rounded_part * lengths.sum()
     has_rounding = not average.rounded.by_column[dependence.column].is_empty()
       or List.filled_by(lengths.size, k => is_rounded[k] and lengths[k] > least).has(true)
     if has_rounding { inexact.push(dependence) } else { exact.push(dependence) }

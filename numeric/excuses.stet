@@ -5,18 +5,6 @@
 
 part of least_squares
 
-// The share of its values that a rounded field may be off by. It's more than the tolerance, which a
-// copy and its original would have between them, since here the original may have none.
-pub const field_tolerance = most_overstatement * tolerance
-
-// A kept column's rounding may excuse only a share of its own part in a relation, which is the part
-// that no other column could stand in for. Columns cancel in pairs, so a pair excuses twice this.
-const least_share = 0.005
-const most_share = 0.05
-
-// A share above the least has to leave an unrelated column no more than this chance.
-const coincidence = 1e-6
-
 // Returns the columns that were left out on the tolerance's word. Empty ones weren't, and nor were
 // any that came after as many kept columns as rows.
 pub fn Solution.doubtful_columns(self, matrix: Matrix) -> List<Size> {
@@ -29,7 +17,7 @@ pub fn Solution.related_columns(self) -> List<Bool> {
   var has_part = List.filled(@rank(), false)
   for dependence in @dependences {
     lengths = dependence.lengths(@basis)
-    least = tolerance * lengths.sum()
+    least = allowances.factoring_tolerance * lengths.sum()
     for k, length in lengths {
       if length > least { has_part[k] = true }
     }
@@ -44,7 +32,7 @@ pub fn Solution.has_excuse(self, column: Size, matrix: Matrix, shares: Map<Text,
   dependence = @dependences.first_where(each => each.column == column) else panic("it's doubtful")
   rough = dependence.weights.map(weight => weight.value())
   lengths = length_of(dependence.along) + @basis.combined_length(rough)
-  at_most = dependence.rest + 4.0 * F64.epsilon() * lengths
+  at_most = dependence.rest + allowances.factoring_error * lengths
   if at_most <= @rounding_in(dependence, rough, shares)
       and @is_beyond_chance(at_most, dependence, rough, matrix) {
     return true
@@ -89,18 +77,23 @@ fn Solution.is_beyond_chance(
   count = weights.size
   parts = List.filled_by(count, k => weights[k].abs() * @basis.lengths[k])
   own_parts = List.filled_by(count, k => weights[k].abs() * @basis.own_length(k, count))
-  left = miss - field_tolerance * length_of(dependence.along)
-  if left <= excusable(parts, own_parts, least_share) { return true }
+  left = miss - allowances.fit_field_share * length_of(dependence.along)
+  if left <= excusable(parts, own_parts, allowances.least_own_share) { return true }
 
   // Records with the same value have the same noise, so only different values make a match less
   // likely. Each one that the columns can't absorb multiplies its chance by the pair's share.
   largest = parts.find_max_by(part => part) else panic("a kept column implies it")
   spare = max(@count_values(largest, matrix) - count - 1, 1)
-  left <= excusable(parts, own_parts, min(0.5 * coincidence.pow(1.0 / F64(spare)), most_share))
+  pair_share = allowances.coincidence.pow(1.0 / F64(spare))
+  left <= excusable(parts, own_parts, min(0.5 * pair_share, allowances.most_own_share))
 }
 
 fn excusable(parts: [F64], own_parts: [F64], share: F64) -> F64 {
-  math.sum_of_pairs(parts, own_parts, (part, own) => min(field_tolerance * part, share * own))
+  math.sum_of_pairs(
+    parts,
+    own_parts,
+    (part, own) => min(allowances.fit_field_share * part, share * own),
+  )
 }
 
 // The length of the part of a kept column that the others among the first `count` don't explain.

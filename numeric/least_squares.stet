@@ -5,13 +5,9 @@ part averages, determinacy, excuses, refinement, relations
 
 import math
 import random
+import ./allowances
 import ./householder { Reflection, Triangle, add_multiple, back_substitute, forward_substitute }
 import ./precise { Precise }
-
-// The factoring proposes to leave out a column if changing it and the ones that make it up by this
-// share of their lengths would make it implied. That's only the first step of the rule in
-// redundancy.stet. It allows for rounding here, and for data that was saved with 15 digits.
-const tolerance = 2e-14
 
 // If the value was rounded, `remainder` is what that left out. Only the refinement needs it.
 pub data Entry { column: Size, value: F64, remainder: F64 = 0.0 }
@@ -66,7 +62,7 @@ fn Basis.project(self, column: [F64]) -> Projection {
   // is implied by its start and end, though it may be a billion times smaller than they are.
   weights = back_substitute(@triangle, along)
   length = length_of(column)
-  slack = tolerance * (length + @combined_length(weights))
+  slack = allowances.factoring_tolerance * (length + @combined_length(weights))
   Projection { along, rest, length, combination: Combination { weights, slack } }
 }
 
@@ -80,7 +76,7 @@ fn Basis.rounding(self) -> F64 {
   // Each ratio is of a column's length to that of the part which the others don't explain. Against
   // exact arithmetic, leverages were off by up to 7 epsilons times the largest.
   ratios = List.filled_by(@lengths.size, k => @lengths[k] * length_of(@inverse[k]))
-  tolerance + 8.0 * F64.epsilon() * (ratios.max() else 0.0)
+  allowances.factoring_tolerance + 8.0 * F64.epsilon() * (ratios.max() else 0.0)
 }
 
 // It takes at least one column to imply one that isn't empty.

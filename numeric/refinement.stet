@@ -5,10 +5,6 @@
 
 part of least_squares
 
-// Residuals may be put down to rounding only if they're under this share of the outcome's
-// variation. Rounding in columns that nearly cancel could otherwise excuse real noise.
-const negligible_share = 1e-12
-
 // Each pass gains a digit or more, and usually over ten.
 const max_passes = 30
 
@@ -17,8 +13,9 @@ type Misfit { length: F64, largest: F64, products: List<F64> }
 
 // Improves the weights, and returns the length of the scaled residuals, or 0 if the fit is exact.
 fn Fit.refine(edit self, basis: Basis, matrix: Matrix, columns: [Column], outcomes: [F64]) -> F64 {
-  slack = tolerance * (length_of(outcomes) + basis.combined_length(@weights.map(w => w.value())))
-  negligible = min(slack, negligible_share * @variation)
+  lengths = length_of(outcomes) + basis.combined_length(@weights.map(weight => weight.value()))
+  slack = allowances.factoring_tolerance * lengths
+  negligible = min(slack, allowances.exact_fit_share * @variation)
   refine(edit @weights, basis, matrix, columns, negligible, row => Precise { high: outcomes[row] })
 }
 

@@ -7,12 +7,6 @@
 
 part of least_squares
 
-// Products' lengths are trusted until they overstate what rounding could do by this factor.
-const most_overstatement = 10.0
-
-// A relation that's kept to this share of its column needs no closer look.
-const close_enough = 1e-6
-
 // A column that isn't empty, but is implied.
 type Dependence {
   column: Size,
@@ -50,9 +44,8 @@ fn Dependence.new(
     if left > slack { fail NearlyImplied { column } }
   }
 
-  // Scaled entries are near 1, so a small slack can stand for the worst row, and saves a pass.
   var rest = length_of(projection.rest), worst_row = slack
-  if lesser is not none or slack > close_enough {
+  if lesser is not none or slack > allowances.harmless_slack {
     misfit =
       Misfit(weights, matrix, columns, row => { scaled_entry(matrix.row(row), column, exponent) })
 
@@ -62,7 +55,8 @@ fn Dependence.new(
 
   // Where columns nearly cancel, the whole tolerance could excuse a 0 in place of a 1, so a new row
   // gets little more than floats and the matrix's own rows need.
-  needed = rest + slack / tolerance * 4.0 * F64.epsilon() + close_enough * projection.length
+  arithmetic = slack / allowances.factoring_tolerance * allowances.factoring_error
+  needed = rest + arithmetic + allowances.new_row_share * projection.length
   Dependence {
     column,
     exponent,
@@ -92,10 +86,10 @@ fn Basis.lesser_slack(self, projection: Projection, fields: [Text]) -> F64? {
 
   if products == 0.0 { return none }
   sensitivity = @sensitivity(projection.along, projection.combination.weights, fields, _ => 1.0)
-  if products <= most_overstatement * sensitivity { return none }
+  if products <= allowances.most_overstatement * sensitivity { return none }
 
   // The second part is for two changes at once, which also covers the rounding in 32-digit sums.
-  tolerance * (sensitivity + projection.combination.slack)
+  allowances.factoring_tolerance * (sensitivity + projection.combination.slack)
 }
 
 // How far a column would move from its combination, if each field changed by `share_of` itself. A
