@@ -6,7 +6,7 @@
 // is refused. The caller's order may supply the figures, but only if it has the same.
 
 import ./design { Design }
-import ./inference { TermTest, term_test }
+import ./inference { TermTest, test_against_noise }
 import ./linfit { FitError }
 import ./numeric/least_squares { Solution }
 import ./ordering
@@ -24,7 +24,7 @@ pub fn AdjustedTests.summary(self) -> Text { report.term_table(@tests) }
 // The model whose terms are tested. They're in the caller's order.
 type FullModel { terms: [Term], sample: read Sample, design: read Design, solution: read Solution }
 
-internal fn test_terms(
+internal fn test_each_term(
   terms: [Term],
   sample: Sample,
   design: Design,
@@ -35,7 +35,7 @@ internal fn test_terms(
   tests = terms.map(term => {
     refit = full.answering_refit(term, standard_order)
     (df, explained) = refit.solution.added_from(refit.design.last_term_start(), refit.matrix)
-    term_test(term.name(), df, explained, solution)
+    test_against_noise(term.name(), df, explained, solution)
   })
 
   AdjustedTests { tests }

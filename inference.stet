@@ -1,7 +1,7 @@
 // Standard errors and tests, which assume independent normal noise with a constant variance.
 
 import ./design { Design, Expansion, end_of }
-import ./linfit { FitError }
+import ./linfit { FitError, finite }
 import ./numeric/distributions { f_tail, t_tails }
 import ./numeric/least_squares { Solution }
 
@@ -62,7 +62,8 @@ internal spec fn count_own_columns(tests: [TermTest], terms: [Expansion], kept: 
   }
 }
 
-internal fn test_terms(solution: Solution, design: Design) -> List<TermTest> fails FitError {
+// Tests each term for what it explains beyond the terms before it.
+internal fn sequential_tests(solution: Solution, design: Design) -> List<TermTest> fails FitError {
   proved require solution.survivors().size == design.labels.size
   spec kept = solution.survivors()
   claim if succeeds { count_own_columns(result, design.terms, kept) }
@@ -76,13 +77,13 @@ internal fn test_terms(solution: Solution, design: Design) -> List<TermTest> fai
       == kept[1..end_of(design.terms, index)].count(is_kept => is_kept)
 
     prove kept[1..term.end()] == kept[1..term.first_column] + kept[term.first_column..term.end()]
-    tests.push(test_term(solution, term))
+    tests.push(sequential_test(solution, term))
   }
 
   tests
 }
 
-fn test_term(solution: Solution, term: Expansion) -> TermTest fails FitError {
+fn sequential_test(solution: Solution, term: Expansion) -> TermTest fails FitError {
   proved require term.end() <= solution.survivors().size
   claim if succeeds {
     result.term == term.name
@@ -90,11 +91,11 @@ fn test_term(solution: Solution, term: Expansion) -> TermTest fails FitError {
   }
 
   effects = kept_effects(solution, term.first_column, term.first_column + term.width)
-  term_test(term.name, effects.size, length_of(effects), solution)
+  test_against_noise(term.name, effects.size, length_without_overflow(effects), solution)
 }
 
 // `explained` is the root of the term's sum of squares, and is tested against the solution's noise.
-internal fn term_test(term: Str, df: Size, explained: F64, solution: Solution) -> TermTest
+internal fn test_against_noise(term: Str, df: Size, explained: F64, solution: Solution) -> TermTest
     fails FitError {
   var f_test: Significance? = none
   if df > 0 and residual_sd(solution) is some(sd) and sd > 0.0 {
@@ -127,13 +128,8 @@ fn kept_effects(solution: Solution, start: Size, end: Size) -> List<F64> {
 }
 
 // These are in the outcome's units, so their squares could underflow or overflow.
-fn length_of(effects: [F64]) -> F64 {
+fn length_without_overflow(effects: [F64]) -> F64 {
   var length = 0.0
   for effect in effects { length = length.hypot(effect) }
   length
-}
-
-internal fn finite(x: F64) -> F64 fails FitError {
-  if not x.is_finite() { fail :out_of_range }
-  x
 }

@@ -1,7 +1,7 @@
 // Measures how much each record sways a fit.
 
-import ./inference { finite, residual_sd }
-import ./linfit { FitError }
+import ./inference { residual_sd }
+import ./linfit { FitError, finite }
 import ./numeric/least_squares { Entry, Solution }
 
 pub data Influence {

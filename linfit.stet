@@ -71,6 +71,12 @@ FitError is Shown {
   }
 }
 
+// Returns a figure that's to be reported, or refuses it if a float couldn't hold it.
+internal fn finite(x: F64) -> F64 fails FitError {
+  if not x.is_finite() { fail :out_of_range }
+  x
+}
+
 // One expanded column, such as "size:region[north]". It has no coefficient if it's redundant.
 pub data Column { label: Text, coefficient: Coefficient? }
 
@@ -139,7 +145,7 @@ pub fn Model.most_influential(self, count: Size) -> List<Influence> {
 // their order doesn't matter. It takes about as long as one fit for each term, and fails with
 // :out_of_range or :nearly_implied as a fit does.
 pub fn Model.adjusted_tests(self) -> AdjustedTests fails FitError {
-  adjusted.test_terms(@terms, @sample, @design, @solution)
+  adjusted.test_each_term(@terms, @sample, @design, @solution)
 }
 
 // Compares the categories of a field, other things being equal. With a `reference`, only the
@@ -330,7 +336,7 @@ pub fn fit<R: Record>(
 
   Model {
     columns,
-    tests: inference.test_terms(solution, confirmed.design),
+    tests: inference.sequential_tests(solution, confirmed.design),
     usable_rows: sample.usable.size,
     skipped: sample.skipped,
     residual_df: solution.residual_df,

@@ -9,7 +9,7 @@
 //
 // Any other is too near to fit and not near enough to drop, and is refused as nearly implied. The
 // factoring refuses one by itself if it's near only because products are long
-// (numeric/relations.stet). The amounts are all in numeric/allowances.stet.
+// (numeric/dependences.stet). The amounts are all in numeric/allowances.stet.
 
 import ./design { Design }
 import ./exactness

@@ -145,8 +145,8 @@ pub fn Solution.measure(
   differences: [Contrast],
 ) -> List<Measure?> fails Unmeasurable {
   means = List.filled_by(count, place => Contrast { place })
-  relations = @relations(average)
-  var determined = @determined(means, Set(), relations, average)
+  blends = @blends(average)
+  var determined = @determined(means, Set(), blends, average)
 
   // A difference is determined if both of its means are, and isn't if just one is.
   var possible = List<Contrast>(), presumed = Set<Contrast>()
@@ -158,7 +158,7 @@ pub fn Solution.measure(
   }
 
   // A difference leaves out what its means share, so it can show a miss that was lost beside that.
-  determined.add_all(@determined(possible, presumed, relations, average))
+  determined.add_all(@determined(possible, presumed, blends, average))
   if not determined.has_all(presumed) { fail :unsettled }
 
   (means + differences).map(contrast => {

@@ -7,11 +7,12 @@
 
 part of least_squares
 
-// A sum of columns that comes to 0, up to rounding, in each of the matrix's rows.
-type Relation {
+// Several dependences as one relation. It's a sum of columns that comes to 0, up to rounding, in
+// each of the matrix's rows.
+type Blend {
   dependences: List<Dependence>,
   // Here the implied columns in the sum have positions too, after the kept ones.
-  columns: List<Column>,
+  columns: List<Decision>,
   weights: List<Precise>,
   // The most that one of the matrix's rows is off by.
   worst_row: F64 = 0.0,
@@ -28,11 +29,11 @@ type Miss { amount: F64, rounding: F64, moved: F64 }
 
 // Blends the dependences into one relation, with shares so irregular that a row which breaks any of
 // them breaks the blend. That takes a few passes over the matrix, however many there are.
-fn Relation.new(dependences: [Dependence], solution: Solution, average: Average) -> Relation {
+fn Blend.new(dependences: [Dependence], solution: Solution, average: Average) -> Blend {
   matrix = average.matrix
   rank = solution.rank()
   var rng = random.new(1), columns = copy solution.columns
-  var weights = List.filled(rank, Precise {}), implied = List.filled(columns.size, Column.implied)
+  var weights = List.filled(rank, Precise {}), implied = List.filled(columns.size, Decision.implied)
   var shares = List<Precise>()
   for dependence in dependences {
     share = Precise { high: (1.0 + rng.float()) / dependence.lengths(solution.basis).sum() }
@@ -50,10 +51,10 @@ fn Relation.new(dependences: [Dependence], solution: Solution, average: Average)
 
   weights.append(shares.map(share => Precise { high: -share.high }))
   for edit weight in weights { weight = weight.normalized() }
-  relation = Relation { dependences, columns, weights, arithmetic }
+  blend = Blend { dependences, columns, weights, arithmetic }
   var amounts = 0.0, roundings = 0.0, worst_row = 0.0, misses = List<Miss>()
   for index in 0..matrix.height() {
-    miss = relation.miss(matrix.row(index), average.rounded)
+    miss = blend.miss(matrix.row(index), average.rounded)
     worst_row = max(worst_row, miss.amount)
     amounts += miss.amount.powi(2)
     roundings += miss.rounding.powi(2)
@@ -66,7 +67,7 @@ fn Relation.new(dependences: [Dependence], solution: Solution, average: Average)
     miss.amount + allowances.fit_field_share * miss.moved + usual_miss(worst_row, miss.moved)
   })
 
-  Relation { ..relation, worst_row, slack: amounts.sqrt() + roundings.sqrt() + arithmetic, doubts }
+  Blend { ..blend, worst_row, slack: amounts.sqrt() + roundings.sqrt() + arithmetic, doubts }
 }
 
 // The length of each kept column's part in making up the implied one.
@@ -75,7 +76,7 @@ fn Dependence.lengths(self, basis: Basis) -> List<F64> {
 }
 
 // Columns that share a field are rounded together, so their changes may cancel.
-simd fn Relation.miss(self, row: [Entry], rounded: RoundedFactors) -> Miss {
+simd fn Blend.miss(self, row: [Entry], rounded: RoundedFactors) -> Miss {
   var total = Precise {}, size = 0.0, changes = List.filled(rounded.count, 0.0)
   for entry in row {
     :kept(position, exponent) = @columns[entry.column] else continue
@@ -100,7 +101,7 @@ fn usual_miss(worst_row: F64, size: F64) -> F64 {
 type Candidate { contrast: Contrast, unit_error: F64, is_presumed: Bool = false }
 
 // Returns whether the contrast keeps the relation, or none if only its records can tell.
-fn Relation.screen(self, average: Average, candidate: Candidate) -> Bool? fails Unmeasurable {
+fn Blend.screen(self, average: Average, candidate: Candidate) -> Bool? fails Unmeasurable {
   amount = combine(@weights, @columns, average.row(candidate.contrast)).value().abs()
   var size = 0.0, rounding = 0.0
   for entry in average.contrasted(average.sizes, candidate.contrast) {
@@ -125,7 +126,7 @@ fn Relation.screen(self, average: Average, candidate: Candidate) -> Bool? fails 
 // How far rounding in the matrix's rows could put the contrast off, through the weights. Each row
 // counts only as much as the contrast leans on it. A mean may lean very hard on some categories'
 // records, and that mustn't magnify the rounding in a relation among another's.
-fn Relation.noise_in(self, candidate: Candidate, average: Average, solution: Solution) -> F64 {
+fn Blend.noise_in(self, candidate: Candidate, average: Average, solution: Solution) -> F64 {
   if candidate.unit_error == 0.0 { return 0.0 }
 
   coordinates = solution.coordinates(average.row(candidate.contrast))
@@ -141,7 +142,7 @@ fn Relation.noise_in(self, candidate: Candidate, average: Average, solution: Sol
 
 // Whether rounding could account for what the records are off by in all. None can excuse much more
 // than it's off by itself, so those that keep the relation don't hide one that breaks it.
-fn Relation.is_kept_by_records(
+fn Blend.is_kept_by_records(
   self,
   average: Average,
   candidate: Candidate,
@@ -170,7 +171,7 @@ fn Relation.is_kept_by_records(
 }
 
 // Returns the candidates that keep each of the dependences in the blend.
-fn Relation.keepers(
+fn Blend.keepers(
   self,
   candidates: [Candidate],
   average: Average,
@@ -202,14 +203,14 @@ fn Relation.keepers(
     if unsure.is_empty() { break }
 
     // allow(may-not-terminate): Each call has half of the dependences, and one alone makes no call.
-    unsure = Relation(half, solution, average).keepers(unsure, average, solution)
+    unsure = Blend(half, solution, average).keepers(unsure, average, solution)
   }
 
   kept + unsure
 }
 
 // Whether a mean is off by just what the last one that was kept is, which saves it a pass.
-fn Relation.follows_from(
+fn Blend.follows_from(
   self,
   kept: [Candidate],
   candidate: Candidate,
@@ -226,7 +227,7 @@ fn Relation.follows_from(
 
 // Blends all the dependences. Those that no rounded field takes part in are blended apart, so that
 // their relation stays exact.
-fn Solution.relations(self, average: Average) -> List<Relation> {
+fn Solution.blends(self, average: Average) -> List<Blend> {
   var is_rounded = List<Bool>()
   for column, decided in @columns {
     if decided is :kept(_, _) {
@@ -244,7 +245,7 @@ fn Solution.relations(self, average: Average) -> List<Relation> {
   }
 
   groups = [exact, inexact].filter(group => not group.is_empty())
-  groups.map(group => Relation(group, self, average))
+  groups.map(group => Blend(group, self, average))
 }
 
 // Returns the contrasts that have the same value in every least-squares solution.
@@ -252,7 +253,7 @@ fn Solution.determined(
   self,
   contrasts: [Contrast],
   presumed: Set<Contrast>,
-  relations: [Relation],
+  blends: [Blend],
   average: Average,
 ) -> Set<Contrast> fails Unmeasurable {
   var candidates = List<Candidate>()
@@ -262,6 +263,6 @@ fn Solution.determined(
     candidates.push(Candidate { contrast, unit_error, is_presumed: presumed.has(contrast) })
   }
 
-  for relation in relations { candidates = relation.keepers(candidates, average, self) }
+  for blend in blends { candidates = blend.keepers(candidates, average, self) }
   Set.of(candidates.map(candidate => candidate.contrast))
 }

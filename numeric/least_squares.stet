@@ -1,7 +1,7 @@
 // Solves least-squares problems, and leaves out each column that earlier ones seem to imply.
 // redundancy.stet has the rule for whether they really do.
 
-part averages, determinacy, excuses, refinement, relations
+part averages, dependences, determinacy, excuses, refinement
 
 import math
 import random
@@ -29,8 +29,9 @@ fn Matrix.height(self) -> Size { @entries.size / @row_size }
 // Earlier columns don't imply this one, but come so near that floats can't fit it beside them.
 pub data NearlyImplied { column: Size }
 
-// Each column is divided by 2^exponent, which is exact, so that no square overflows or underflows.
-type Column = kept(position: Size, exponent: Int) | implied | empty
+// What became of a column. A kept one is divided by 2^exponent, which is exact, so that no square
+// overflows or underflows.
+type Decision = kept(position: Size, exponent: Int) | implied | empty
 
 // How a column is made from the kept ones before it, and how far rounding could leave it off.
 type Combination { weights: List<F64>, slack: F64 }
@@ -117,7 +118,7 @@ fn Fit.new(projection: Projection, center: F64, has_intercept: Bool) -> Fit {
 }
 
 pub type Solution {
-  columns: List<Column>,
+  columns: List<Decision>,
   basis: Basis,
   dependences: List<Dependence>,
   fit: Fit,
@@ -132,7 +133,7 @@ pub type Solution {
 
 // Whether the implied columns are those with a dependence, and each is made from just the kept
 // columns before it. So a later column never displaces an earlier one.
-spec fn are_accounted_for(columns: [Column], dependences: [Dependence]) -> Bool {
+spec fn are_accounted_for(columns: [Decision], dependences: [Dependence]) -> Bool {
   every dependence in dependences {
     dependence.column < columns.size
       and columns[dependence.column] is :implied
@@ -179,9 +180,9 @@ pub fn solve_by_lengths(
 
   // Taking out the mean keeps the factoring's error a share of the outcomes' variation.
   center = if matrix.has_intercept { mean_of(scaled) } else { 0.0 }
-  reduced = reduce(matrix, exponents, scaled.map(y => y - center))
+  reduced = scale_and_reduce(matrix, exponents, scaled.map(y => y - center))
 
-  var columns = List<Column>(), basis = Basis {}, dependences = List<Dependence>(), slot = 0
+  var columns = List<Decision>(), basis = Basis {}, dependences = List<Dependence>(), slot = 0
   for column, column_exponent in exponents {
     invariant columns.size == column
     invariant basis.lengths.size == columns.count(each => each is :kept(_, _))
@@ -257,7 +258,7 @@ fn column_exponents(matrix: Matrix) -> List<Int?> {
 
 // Returns the triangle for the scaled columns that aren't empty, and then the outcomes. Most
 // columns of an interaction can be empty, and this way they cost next to nothing.
-fn reduce(matrix: Matrix, exponents: [Int?], scaled_outcomes: [F64]) -> Triangle {
+fn scale_and_reduce(matrix: Matrix, exponents: [Int?], scaled_outcomes: [F64]) -> Triangle {
   var slots = List<Size>(), occupied = 0
   for exponent in exponents {
     slots.push(occupied)

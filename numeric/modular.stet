@@ -60,7 +60,7 @@ pub data Cell { column: Size, value: Residue }
 
 // In the rows so far, this column and these multiples of the independent ones add up to 0. Those
 // are in the order that they were found.
-type Relation { column: Size, weights: List<Residue> = [] }
+type ExactRelation { column: Size, weights: List<Residue> = [] }
 
 // Returns whether each column is independent of those before it, after one pass over the rows.
 pub fn independent_columns(
@@ -68,7 +68,7 @@ pub fn independent_columns(
   height: Size,
   row_at: fn(Size) -> List<Cell>,
 ) -> List<Bool> {
-  var relations = List.filled_by(width, column => Relation { column }), found = List<Size>()
+  var relations = List.filled_by(width, column => ExactRelation { column }), found = List<Size>()
 
   // A row that keeps a random blend of the relations keeps them all. It has a weight for each
   // column.
@@ -101,7 +101,7 @@ pub fn independent_columns(
 }
 
 // Returns what each relation adds up to in this row.
-fn misses_in(row: [Cell], relations: [Relation], found: [Size], width: Size) -> List<Residue> {
+fn misses_in(row: [Cell], relations: [ExactRelation], found: [Size], width: Size) -> List<Residue> {
   var values = List.filled(width, Residue(0)), known = List<Cell>()
   for cell in row { values[cell.column] = cell.value }
   for k, column in found {
@@ -118,7 +118,7 @@ fn dot(weights: [Residue], row: [Cell]) -> Residue {
 }
 
 // Takes away a share of a broken relation, whose column is the next independent one.
-fn Relation.subtract(edit self, share: Residue, broken: Relation) {
+fn ExactRelation.subtract(edit self, share: Residue, broken: ExactRelation) {
   if share != 0 {
     for k, weight in broken.weights { @weights[k] = minus(@weights[k], times(share, weight)) }
   }

@@ -12,7 +12,13 @@ const max_passes = 30
 type Misfit { length: F64, largest: F64, products: List<F64> }
 
 // Improves the weights, and returns the length of the scaled residuals, or 0 if the fit is exact.
-fn Fit.refine(edit self, basis: Basis, matrix: Matrix, columns: [Column], outcomes: [F64]) -> F64 {
+fn Fit.refine(
+  edit self,
+  basis: Basis,
+  matrix: Matrix,
+  columns: [Decision],
+  outcomes: [F64],
+) -> F64 {
   lengths = length_of(outcomes) + basis.combined_length(@weights.map(weight => weight.value()))
   slack = allowances.factoring_tolerance * lengths
   negligible = min(slack, allowances.exact_fit_share * @variation)
@@ -39,7 +45,7 @@ fn refine(
   edit weights: [Precise],
   basis: Basis,
   matrix: Matrix,
-  columns: [Column],
+  columns: [Decision],
   negligible: F64,
   target: fn(Size) -> Precise,
 ) -> F64 {
@@ -74,7 +80,7 @@ fn refine(
 simd fn Misfit.new(
   weights: [Precise],
   matrix: Matrix,
-  columns: [Column],
+  columns: [Decision],
   target: fn(Size) -> Precise,
 ) -> Misfit {
   var squares = Precise {}, largest = 0.0, products = List.filled(weights.size, Precise {})
@@ -97,7 +103,7 @@ simd fn Misfit.new(
 }
 
 // `columns` may be just the first of the matrix's, and then the row's later entries don't count.
-inline fn combine(weights: [Precise], columns: [Column], row: [Entry]) -> Precise {
+inline fn combine(weights: [Precise], columns: [Decision], row: [Entry]) -> Precise {
   var total = Precise {}
   for entry in row {
     some(:kept(position, exponent)) = columns.get(entry.column) else continue

@@ -2,7 +2,7 @@
 
 import linfit { Model, Row, categorical, fit, interaction, numeric }
 import random
-import ./exact { ExactFit, Vector, allowed_share, column_of, indicator, length_of, own_length }
+import ./exact { ExactFit, Vector, allowed_share, column_of, indicator, exact_length, own_length }
 import ./samples { agrees, rows }
 import ./studies { Study, any_distant_study, clock_study, distant_study }
 
@@ -13,8 +13,8 @@ fn kept_columns(study: Study, model: Model) -> List<Vector> {
 
 // The lengths of a column and of those that make it up, which the tolerance is a share of.
 fn combined_length(columns: [Vector], made: ExactFit, values: Vector) -> F64 {
-  var total = length_of(values)
-  for k, weight in made.weights { total += weight.abs() * length_of(columns[k]) }
+  var total = exact_length(values)
+  for k, weight in made.weights { total += weight.abs() * exact_length(columns[k]) }
   total
 }
 
@@ -235,7 +235,9 @@ test "a new mix of fields is refused just when it breaks an exact relation" (see
     off = made.squares().sqrt()
     lengths = combined_length(after, made, values)
     if off > 0.0 { is_kept = false }
-    if off > min(1e-12 * lengths, 1e-14 * lengths + 1e-5 * length_of(values)) { is_broken = true }
+    if off > min(1e-12 * lengths, 1e-14 * lengths + 1e-5 * exact_length(values)) {
+      is_broken = true
+    }
   }
 
   // In between, a relation is kept within the tolerance, as when a time's square is off by 1.

@@ -38,7 +38,7 @@ fn dot(a: [Integer], b: [Integer]) -> Integer {
 
 fn quotient(a: Integer, b: Integer) -> F64 { a.divide_to_float(b) else panic("it fits a float") }
 
-pub fn length_of(vector: [Integer]) -> F64 {
+pub fn exact_length(vector: [Integer]) -> F64 {
   quotient(dot(vector, vector), Integer.from_int(1)).sqrt()
 }
 
@@ -89,6 +89,6 @@ pub fn own_length(columns: [Vector], index: Size) -> F64 {
 
 // The share of a figure that floats may lose, which grows as columns come near implying each other.
 pub fn allowed_share(columns: [Vector]) -> F64 {
-  ratios = List.filled_by(columns.size, k => length_of(columns[k]) / own_length(columns, k))
+  ratios = List.filled_by(columns.size, k => exact_length(columns[k]) / own_length(columns, k))
   3e-14 + 4e-15 * (ratios.max() else 0.0)
 }

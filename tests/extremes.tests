@@ -21,7 +21,7 @@ fn Point.row(self) -> Row {
 
 fn is_sound(figure: F64?) -> Bool { figure.map(x => x.is_finite()) else true }
 
-fn length_of(xs: [F64]) -> F64 {
+fn root_sum_of_squares(xs: [F64]) -> F64 {
   var length = 0.0
   for x in xs { length = length.hypot(x) }
   length
@@ -31,8 +31,8 @@ fn length_of(xs: [F64]) -> F64 {
 fn check_residuals(model: Model, ys: [F64]) {
   offsets = ys.map(y => y - ys[0])
   mean = offsets.sum() / F64(ys.size)
-  variation = length_of(offsets.map(offset => offset - mean))
-  residuals = length_of(model.influences.map(record => record.residual))
+  variation = root_sum_of_squares(offsets.map(offset => offset - mean))
+  residuals = root_sum_of_squares(model.influences.map(record => record.residual))
   if model.residual_sd is some(sd) and sd > 0.0 {
     // Sums have 32 digits, so a residual that's far below the outcome's last digit has few.
     expected = residuals / F64(model.residual_df).sqrt()

@@ -30,7 +30,7 @@ fn Dependence.new(
   exponent: Int,
   basis: Basis,
   matrix: Matrix,
-  columns: [Column],
+  columns: [Decision],
 ) -> Dependence fails NearlyImplied {
   column = columns.size
   var weights = projection.combination.weights.map(high => Precise { high })
@@ -71,7 +71,7 @@ fn Dependence.new(
 
 // A row's part of the slack goes by its leverage. It counts once for rounding in the row, and once
 // for rounding in the weights.
-fn Dependence.holds_in(self, row: [Entry], leverage: F64, columns: [Column]) -> Bool {
+fn Dependence.holds_in(self, row: [Entry], leverage: F64, columns: [Decision]) -> Bool {
   off = scaled_entry(row, @column, @exponent).minus(combine(@weights, columns[..@column], row))
   off.abs() <= 2.0 * (@worst_row + leverage.sqrt() * @slack)
 }
