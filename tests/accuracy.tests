@@ -2,8 +2,10 @@
 
 import linfit { Model, Row, categorical, fit, interaction, numeric }
 import random
-import ./exact { ExactFit, Vector, allowed_share, column_of, indicator, exact_length, own_length }
-import ./samples { agrees, rows }
+import ./exact {
+  ExactFit, Vector, allowed_share, column_of, exact_length, independent, indicator, own_length,
+}
+import ./helpers { agrees, rows }
 import ./studies { Study, any_distant_study, clock_study, distant_study }
 
 fn kept_columns(study: Study, model: Model) -> List<Vector> {
@@ -78,18 +80,9 @@ test "a column is refused only if earlier ones nearly imply it, and don't exactl
 
 // The columns before this one that exact arithmetic would keep.
 fn independent_before(study: Study, label: Str) -> List<Vector> {
-  // With x at 0 nothing is refused, and the labels are the same.
-  var flat = copy study
-  for edit record in flat.records { record.values["x"] = :number(0.0) }
-
-  var earlier = List<Vector>()
-  for column in flat.fitted().columns {
-    if column.label == label { break }
-    values = column_of(study.records, column.label)
-    if ExactFit(earlier, values).squares() > 0.0 { earlier.push(values) }
-  }
-
-  earlier
+  labels = study.labels(study.terms)
+  at = labels.find(label) else panic("the refusal names a column")
+  independent(labels[..at].map(earlier => column_of(study.records, earlier)))
 }
 
 test "later terms never displace an earlier column, and a repeated term adds none" (seed: u32) {

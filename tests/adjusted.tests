@@ -1,7 +1,8 @@
 import linfit { Row, TermTest }
 import random
 import ./exact { ExactFit, column_of }
-import ./samples { agrees, empty_cell, fit_named, pay, prices, rounds_to, rows, two_runs, yields }
+import ./helpers { agrees, fit_named, mapped, parse_terms, rounds_to, rows }
+import ./samples { empty_cell, pay, prices, two_runs, yields }
 import ./studies { Study, any_distant_study, clock_study, distant_study, random_study }
 
 fn adjusted(data: Str, terms: Str, term: Str) -> TermTest {
@@ -161,7 +162,7 @@ test "a square of Unix times is tested over two hours, and refused over ten minu
 }
 
 fn runs_later_by(seconds: F64) -> List<Row> {
-  Study { records: rows(two_runs), terms: [] }.mapped("time", time => time + seconds).records
+  mapped(rows(two_runs), "time", time => time + seconds)
 }
 
 test "a column that's kept in one order and dropped in another is refused" {
@@ -213,6 +214,6 @@ test "a column that floats can't fit needn't refuse a test, if a later one takes
     ])
   })
 
-  study = Study { records, terms: [["g", "elapsed"], ["elapsed"], ["time"], ["g", "time"]] }
+  study = Study { records, terms: parse_terms("g:elapsed elapsed time g:time") }
   check_against_exact(study, study.fitted().adjusted_tests().tests)
 }

@@ -2,7 +2,8 @@
 
 import linfit { Model, Row, fit }
 import random
-import ./studies { Study, random_record, random_study, term_of }
+import ./helpers { categories_in, terms_for }
+import ./studies { random_record, random_study }
 
 // Both fields draw on these, which sort on either side of "(other)".
 const names: List<Text> = ["a", "", "b", "(other)", "!", "(other", "c", "(Other)"]
@@ -60,7 +61,7 @@ fn Trial.renamed(self, record: Row) -> Row {
 
 // The pooled model, and then the one of the renamed records.
 fn Trial.models(self) -> (Model, Model) {
-  terms = @terms.map(fields => term_of(fields))
+  terms = terms_for(@records[0], @terms)
   by_hand = fit(@records.map(record => @renamed(record)), "y", terms)
   (fit(@records, "y", terms, by_hand.columns.size, @min_count), by_hand)
 }
@@ -91,7 +92,7 @@ test "the model lists just the categories that would be renamed" (seed: u32) {
   trial = random_trial(edit rng)
   (pooled, by_hand) = trial.models()
   for field in ["g", "h"] {
-    held = Study { records: trial.records, terms: trial.terms }.categories(field)
+    held = categories_in(trial.records, field)
     expect pooled.pooled(field) == held.filter(category => trial.is_rare(field, category))
     expect by_hand.pooled(field).is_empty()
   }

@@ -1,5 +1,6 @@
 import linfit { Comparison, Estimate, Interval, Model, RecordProblem, Row, Value }
-import ./samples { agrees, empty_cell, fit_named, pay, prices, rounds_to, rows, yields }
+import ./helpers { agrees, fit_named, rounds_to, rows }
+import ./samples { empty_cell, pay, prices, yields }
 
 fn trial() -> Model {
   data = rows("""

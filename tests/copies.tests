@@ -3,7 +3,7 @@
 
 import linfit { Row }
 import random
-import ./samples { estimate, fit_named, redundant, rounds_to }
+import ./helpers { estimate, fit_named, redundant, rounds_to }
 
 fn with_digits(x: F64, digits: Int) -> F64 {
   x.to_fixed(digits - 1 - (x.abs().log10().floor().to_int() else panic("it isn't 0"))).to_float()

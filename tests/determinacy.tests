@@ -2,7 +2,7 @@
 
 import linfit { Comparison, Row }
 import random
-import ./samples { agrees, fit_named, rounds_to, rows }
+import ./helpers { agrees, fit_named, rounds_to, rows }
 
 // Has a 1 for each mean that's determined, and after a space for each difference.
 fn pattern(comparison: Comparison) -> Text {

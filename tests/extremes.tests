@@ -1,5 +1,5 @@
 import linfit { Model, Row, Term, categorical, fit, interaction, numeric }
-import ./samples { rows }
+import ./helpers { rows }
 
 // Numbers of wildly different sizes, and ones that differ only in their last digits.
 data Number { digits: i8, power: i8, is_offset: Bool }

@@ -1,7 +1,6 @@
 import linfit { Row, categorical, fit, interaction, numeric }
-import ./samples {
-  agrees, estimate, fit_named, longley_model, plant_model, plants, redundant, rounds_to, rows,
-}
+import ./helpers { agrees, estimate, fit_named, redundant, rounds_to, rows }
+import ./samples { longley_model, plant_model, plants }
 
 test "Longley's coefficients are the certified ones" {
   model = longley_model()

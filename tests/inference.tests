@@ -1,5 +1,6 @@
 import linfit { categorical, fit, interaction, numeric }
-import ./samples { agrees, longley_model, looms, plant_model, rows }
+import ./helpers { agrees, rows }
+import ./samples { longley_model, looms, plant_model }
 
 test "Longley's standard errors are the certified ones" {
   certified = [

@@ -1,5 +1,6 @@
 import linfit { Model, Row, categorical, fit, interaction, numeric }
-import ./samples { agrees, longley_model, rows }
+import ./helpers { agrees, rows }
+import ./samples { longley_model }
 
 fn ranking(model: Model, count: Size) -> List<Int> {
   model.most_influential(count).map(record => Int(record.position))

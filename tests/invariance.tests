@@ -1,7 +1,8 @@
 // Changes that say nothing new about the records change no adjusted test, mean or difference.
 
-import linfit { Comparison, Estimate, Model, Row, Value }
+import linfit { Estimate, Value }
 import random
+import ./helpers { number_in }
 import ./studies { Study, clock_study, random_study }
 
 // Every category and number is changed one for one, and categories sort in the opposite order.
@@ -21,8 +22,7 @@ fn disguised(study: Study, unit: F64, has_copy: Bool, edit rng: random.Rng) -> S
   var other = copy study
   for edit record in other.records {
     for field in ["x", "g", "h"] { record.values[field] = recoded(record.values[field], unit) }
-    :number(x) = record.values["x"] else panic("x is numeric")
-    record.values["w"] = :number((x / unit * 7.0 / 3.0).round_to(14))
+    record.values["w"] = :number((number_in(record, "x") / unit * 7.0 / 3.0).round_to(14))
   }
 
   for term in study.terms {

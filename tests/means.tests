@@ -4,7 +4,7 @@ import big { Integer }
 import linfit { Estimate, Row }
 import random
 import ./exact { ExactFit, Vector, allowed_share, column_of, indicator }
-import ./samples { agrees }
+import ./helpers { agrees, categories_in }
 import ./studies { Study, distant_study, random_study }
 
 data Question { field: Text, fixed: Row }
@@ -67,7 +67,7 @@ fn check_against_exact(study: Study, question: Question, share: F64 = 1e-10) {
   comparison = model.compare(question.field, fixed: question.fixed)
   reference = Reference(study)
   variation = ExactFit(reference.columns[..1], reference.ys).squares().sqrt()
-  expect comparison.means.map(mean => mean.category) == study.categories(question.field)
+  expect comparison.means.map(mean => mean.category) == categories_in(study.records, question.field)
 
   var answers = List<(Estimate?, Vector)>()
   for mean in comparison.means {

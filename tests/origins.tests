@@ -1,10 +1,9 @@
 // Where a clock starts says nothing about the records. If each product comes after its parts, the
 // same readings in Unix time have to give the model that they give from time 0, or be refused.
 
-import linfit { Row, Term, fit }
+import linfit { Row }
 import random
-import ./samples { agrees, redundant }
-import ./studies { term_of }
+import ./helpers { agrees, fit_named, redundant }
 
 // The times are whole seconds, so adding an origin doesn't round them.
 data Reading { y: F64, start: F64, end: F64, warmth: F64, batch: Int }
@@ -44,26 +43,22 @@ const families: List<Text> = [
   "warmth start warmth:start",
 ]
 
-fn terms_named(names: [Str]) -> List<Term> {
-  names.map(name => term_of(name.split(':').map(field => "{field}")))
-}
-
-fn random_terms(edit rng: random.Rng) -> List<Term> {
-  var terms = List<Term>()
+fn random_terms(edit rng: random.Rng) -> Text {
+  var terms = List<Text>()
   for _ in 0..1 + rng.below(3) {
     names = families[rng.below(families.size)].words().list()
-    terms.append(terms_named(names[..1 + rng.below(names.size)]))
+    terms.push(names[..1 + rng.below(names.size)].join(" "))
   }
 
-  terms
+  terms.join(" ")
 }
 
 test "a clock's origin never changes which columns are redundant" (seed: u32) {
   var rng = random.new(seed)
   readings = random_readings(edit rng)
   terms = random_terms(edit rng)
-  near = fit(readings.map(reading => reading.row(0.0)), "y", terms)
-  far = fit(readings.map(reading => reading.row(1.8e9)), "y", terms) catch problem {
+  near = fit_named(readings.map(reading => reading.row(0.0)), terms)
+  far = fit_named(readings.map(reading => reading.row(1.8e9)), terms) catch problem {
     // Only a real column may be refused.
     expect problem is :nearly_implied(label) and near.column(label)?.coefficient is not none
     return
@@ -76,6 +71,6 @@ test "a clock's origin never changes which columns are redundant" (seed: u32) {
 test "a cube is implied if rounding in a copy that stands in for its field outweighs its curve" {
   var rng = random.new(2466466523)
   records = random_readings(edit rng).map(reading => reading.row(1.8e9))
-  terms = terms_named(["hours", "start", "start:start", "start:start:start"])
-  expect redundant(fit(records, "y", terms)) == ["start", "start:start:start"]
+  model = fit_named(records, "hours start start:start start:start:start")
+  expect redundant(model) == ["start", "start:start:start"]
 }

@@ -1,5 +1,5 @@
 import linfit { Model, Row, categorical, fit }
-import ./samples { fit_named, rounds_to, rows }
+import ./helpers { fit_named, rounds_to, rows }
 
 const towns = """
   y town

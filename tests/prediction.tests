@@ -1,5 +1,6 @@
 import linfit { Row, categorical, fit, interaction, numeric }
-import ./samples { agrees, fit_named, plant_model, rows }
+import ./helpers { agrees, fit_named, rows }
+import ./samples { plant_model }
 
 fn row(text: Str) -> Row { rows(text)[0] }
 

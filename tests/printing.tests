@@ -2,7 +2,7 @@
 
 import linfit { Estimate, Row }
 import random
-import ./samples { fit_named, rows }
+import ./helpers { fit_named, rows }
 
 const pressures = """
   y g

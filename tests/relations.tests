@@ -3,6 +3,7 @@
 
 import linfit { Row, fit, interaction, numeric }
 import random
+import ./helpers { number_in }
 
 // The duration is implied by the start and end, and the curve by the start and its square. Adding
 // the origin rounds both times.
@@ -19,9 +20,8 @@ fn random_job(edit rng: random.Rng, origin: F64, span: F64) -> Row {
 }
 
 fn moved(record: Row, field: Str, amount: F64) -> Row {
-  :number(x) = record.values[field] else panic("the field is numeric")
   var other = copy record
-  other.values[field] = :number(x + amount)
+  other.values[field] = :number(number_in(record, field) + amount)
   other
 }
 

@@ -1,35 +1,7 @@
-// Data sets and helpers that several test files share.
+// Data sets that several test files share.
 
-import linfit { Model, Record, Row, Term, Value, categorical, interaction, numeric }
-
-// Makes a record from each line after the first, which names the fields. A ? is a missing value.
-pub fn rows(text: Str) -> List<Row> {
-  lines = text.lines()
-  names = lines[0].words().list()
-  lines[1..].map(line => {
-    var row = Row([])
-    for index, word in line.words().list() { row.values[names[index]] = value_of(word) }
-    row
-  })
-}
-
-fn value_of(word: Str) -> Value {
-  if word == "?" { return :missing }
-  if word.to_float() is some(x) { :number(x) } else { :category(word) }
-}
-
-// Whether a figure is there, and agrees with the expected one to this share of its size.
-pub fn agrees(actual: F64?, expected: F64, share: F64 = 1e-10) -> Bool {
-  actual is some(x) and x.is_near(expected, share * expected.abs())
-}
-
-pub fn estimate(model: Model, label: Str) -> F64? {
-  (try (try model.column(label)).coefficient).estimate
-}
-
-pub fn redundant(model: Model) -> List<Text> {
-  model.columns.filter(column => column.is_redundant()).map(column => column.label)
-}
+import linfit { Model, Record, Row, Value }
+import ./helpers { rows }
 
 // Longley's employment data, whose columns are nearly dependent. NIST certifies its results.
 pub const longley = """
@@ -102,28 +74,6 @@ pub fn looms() -> List<Row> {
   }
 
   rows(text)
-}
-
-// Fits the field y, on terms that are written as in "size region size:region". A field is
-// categorical if the first record has a category in it.
-pub fn fit_named(records: [Row], terms: Str, min_count: Size = 1) -> Model {
-  linfit.fit(
-    records,
-    "y",
-    terms.words().map(name => term_named(records[0], name)),
-    min_count: min_count,
-  )
-}
-
-fn term_named(record: Row, name: Str) -> Term {
-  (field, rest) = name.cut(':')
-  first = if record.values[field] is :category(_) { categorical(field) } else { numeric(field) }
-  if rest is some(others) { interaction(first, term_named(record, others)) } else { first }
-}
-
-// Whether a figure is there, and rounds to the one that's written.
-pub fn rounds_to(actual: F64?, written: Str) -> Bool {
-  actual is some(x) and x.to_fixed(written.cut('.').1?.size else 0) == written
 }
 
 // Most seniors are men, so sex seems to matter until grade is allowed for.

@@ -1,8 +1,9 @@
 // Small random data sets and models, for the tests that compare the package with a reference.
 
-import linfit { Model, Row, Term, categorical, fit, interaction, numeric }
+import linfit { Model, Row, fit }
 import random
 import ./exact { Vector, column_of, independent }
+import ./helpers { categories_in, mapped, number_in, parse_terms, terms_for }
 
 // The fields x and z are numeric, and g and h are categorical. A term is a list of fields.
 pub data Study { records: List<Row>, terms: List<List<Text>> }
@@ -82,24 +83,16 @@ pub fn clock_study(edit rng: random.Rng) -> Study {
   })
 
   families = ["elapsed time g g:time g:elapsed z", "time end span time:span time:time g z"]
-  var names = families[rng.below(2)].words().list()
-  rng.shuffle(edit names)
-  names.truncate(2 + rng.below(5))
-  if rng.below(2) == 0 { names.sort_by(name => name.has(':')) }
-  Study { records, terms: names.map(name => name.split(':').map(field => "{field}")) }
+  var terms = parse_terms(families[rng.below(2)])
+  rng.shuffle(edit terms)
+  terms.truncate(2 + rng.below(5))
+  if rng.below(2) == 0 { terms.sort_by(fields => fields.size > 1) }
+  Study { records, terms }
 }
 
 // The same study, with one field's numbers changed.
 pub fn Study.mapped(self, field: Str, change: fn(F64) -> F64) -> Study {
-  var other = copy self
-  for at, x in @numbers(field) { other.records[at].values[field] = :number(change(x)) }
-  other
-}
-
-pub fn term_of(fields: [Text]) -> Term {
-  field = fields[0]
-  first = if field is "g" | "h" { categorical(field) } else { numeric(field) }
-  if fields.size == 1 { first } else { interaction(first, term_of(fields[1..])) }
+  Study { records: mapped(@records, field, change), terms: @terms }
 }
 
 // The package also gets an incomplete record, which has to make no difference.
@@ -107,24 +100,11 @@ pub fn Study.fitted(self) -> Model {
   var incomplete = copy @records[0]
   incomplete.values["y"] = :missing
   incomplete.values["g"] = :category("only here")
-  fit([incomplete].list() + @records, "y", @terms.map(fields => term_of(fields)))
+  fit([incomplete].list() + @records, "y", terms_for(@records[0], @terms))
 }
 
 pub fn Study.numbers(self, field: Str) -> List<F64> {
-  @records.map(record => {
-    :number(x) = record.values[field] else panic("the field is numeric")
-    x
-  })
-}
-
-// The categories that the records have in this field, in sorted order.
-pub fn Study.categories(self, field: Str) -> List<Text> {
-  var seen = Set<Text>()
-  for record in @records {
-    if record.values[field] is :category(category) { seen.add(category) }
-  }
-
-  seen.keys().sorted()
+  @records.map(record => number_in(record, field))
 }
 
 // The labels of the intercept and of these terms' columns.
@@ -134,7 +114,7 @@ pub fn Study.labels(self, terms: [List<Text>]) -> List<Text> {
 
 fn Study.term_labels(self, fields: [Text]) -> List<Text> {
   field = fields[0]
-  var own = @categories(field).map(category => "{field}[{category}]")
+  var own = categories_in(@records, field).map(category => "{field}[{category}]")
   if own.is_empty() { own.push(field) }
   if fields.size == 1 { return own }
   own.flat_map(first => @term_labels(fields[1..]).map(rest => "{first}:{rest}"))

@@ -1,7 +1,8 @@
 // Whole numbers are exact, so no rounding in them excuses leaving a column out.
 
 import linfit { Row }
-import ./samples { estimate, fit_named, redundant, rounds_to, rows, two_runs }
+import ./helpers { estimate, fit_named, number_in, redundant, rounds_to, rows }
+import ./samples { two_runs }
 
 fn jobs() -> List<Row> {
   var text = "y start duration end"
@@ -91,8 +92,7 @@ test "a difference of whole times is redundant as floats leave it, and refused o
 
   var worked_out = copy saved
   for edit record in worked_out {
-    :number(time) = record.values["time"] else panic("it's numeric")
-    record.values["hours"] = :number(time / 3600.0 - 1.7e9 / 3600.0)
+    record.values["hours"] = :number(number_in(record, "time") / 3600.0 - 1.7e9 / 3600.0)
   }
 
   model = fit_named(worked_out, "time hours")
