@@ -1,4 +1,5 @@
-import ./linfit { Row, fit, numeric }
+import ./linfit { fit, numeric }
+import /tests/helpers { row_of }
 
 test figure {
   none        => "-"
@@ -24,7 +25,7 @@ test estimated {
 }
 
 test "a summary marks what's redundant or absent" {
-  records = [(1.0, 1.0), (5.0, 2.0)].map(((y, x)) => Row([("y", :number(y)), ("x", :number(x))]))
+  records = [(1.0, 1.0), (5.0, 2.0)].map(((y, x)) => row_of([("y", y), ("x", x)]))
   expect fit(records, "y", [numeric("x"), numeric("x")]).summary() == """
     column        estimate  std error  t  p
     (intercept)     -3.000          -  -  -

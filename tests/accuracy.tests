@@ -5,7 +5,7 @@ import random
 import ./exact {
   ExactFit, Vector, allowed_share, column_of, exact_length, independent, indicator, own_length,
 }
-import ./helpers { agrees, rows }
+import ./helpers { agrees, row_of, rows }
 import ./studies { Study, any_distant_study, clock_study, distant_study }
 
 fn kept_columns(study: Study, model: Model) -> List<Vector> {
@@ -240,7 +240,7 @@ test "a new mix of fields is refused just when it breaks an exact relation" (see
 
 // One reading every ten minutes.
 fn readings(start: F64, ys: [F64]) -> List<Row> {
-  List.filled_by(ys.size, i => Row([("y", :number(ys[i])), ("t", :number(start + 600.0 * F64(i)))]))
+  List.filled_by(ys.size, i => row_of([("y", ys[i]), ("t", start + 600.0 * F64(i))]))
 }
 
 fn parabola(records: [Row]) -> Model {
@@ -272,11 +272,10 @@ test "a leverage that's only high isn't taken for 1" {
 
 test "the only record of its category has a leverage of just 1, even beside Unix times" {
   var rng = random.new(each(0..8))
-  records = List.filled_by(each(6, 3000), at => Row([
-    ("y", :number(rng.normal())),
-    ("t", :number(1.8e9 + 600.0 * rng.float())),
-    ("g", :category(if at == 2 { "alone" } else { "common" })),
-  ]))
+  records = List.filled_by(each(6, 3000), at => {
+    g = if at == 2 { "alone" } else { "common" }
+    row_of([("y", rng.normal()), ("t", 1.8e9 + 600.0 * rng.float())], [("g", g)])
+  })
 
   alone = fit(records, "y", [numeric("t"), categorical("g")]).influences[2]
   expect alone.leverage == 1.0 and alone.cooks_distance is none

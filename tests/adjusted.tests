@@ -1,7 +1,7 @@
 import linfit { Row, TermTest }
 import random
 import ./exact { ExactFit, column_of }
-import ./helpers { agrees, fit_named, mapped, parse_terms, rounds_to, rows }
+import ./helpers { agrees, fit_named, mapped, parse_terms, rounds_to, row_of, rows }
 import ./samples { empty_cell, pay, prices, two_runs, yields }
 import ./studies { Study, any_distant_study, clock_study, distant_study, random_study }
 
@@ -151,7 +151,7 @@ fn readings(step: F64) -> List<Row> {
   List.filled_by(60, at => {
     seconds = 1.8e9 + step * F64(at)
     y = F64((at - 30) * (at - 30) + at % 3)
-    Row([("y", :number(y)), ("t", :number(seconds)), ("hours", :number(seconds / 3600.0))])
+    row_of([("y", y), ("t", seconds), ("hours", seconds / 3600.0)])
   })
 }
 
@@ -193,9 +193,7 @@ test "where it matters which of two copies is kept, the caller's order decides" 
     start = 1.7e9 + 3600.0 * rng.float()
     duration = 0.001 * rng.float()
     numbers = [("y", rng.normal()), ("start", start), ("end", start + duration), ("span", duration)]
-    var row = Row([("g", :category("{at % 2}"))])
-    for (field, x) in numbers { row.values[field] = :number(x) }
-    row
+    row_of(numbers, [("g", "{at % 2}")])
   })
 
   model = fit_named(records, each("start end span g", "span start end g"))
@@ -206,12 +204,8 @@ test "where it matters which of two copies is kept, the caller's order decides" 
 test "a column that floats can't fit needn't refuse a test, if a later one takes its place" {
   records = List.filled_by(18, at => {
     (run, elapsed) = (at / 6, at % 6)
-    Row([
-      ("y", :number(F64(at * at % 11))),
-      ("g", :category("g{run}")),
-      ("elapsed", :number(F64(elapsed))),
-      ("time", :number(1.7e9 + F64(86_400 * run + elapsed))),
-    ])
+    time = 1.7e9 + F64(86_400 * run + elapsed)
+    row_of([("y", F64(at * at % 11)), ("elapsed", F64(elapsed)), ("time", time)], [("g", "g{run}")])
   })
 
   study = Study { records, terms: parse_terms("g:elapsed elapsed time g:time") }

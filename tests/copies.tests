@@ -3,7 +3,7 @@
 
 import linfit { Row }
 import random
-import ./helpers { estimate, fit_named, redundant, rounds_to }
+import ./helpers { estimate, fit_named, redundant, rounds_to, row_of }
 
 fn with_digits(x: F64, digits: Int) -> F64 {
   x.to_fixed(digits - 1 - (x.abs().log10().floor().to_int() else panic("it isn't 0"))).to_float()
@@ -14,12 +14,10 @@ fn with_digits(x: F64, digits: Int) -> F64 {
 fn trial(digits: Int) -> List<Row> {
   pounds = [113.0, 131.0, 205.0, 132.0, 126.0, 217.0, 138.0, 132.0]
   ys = [11.0, 31.0, 12.0, 28.0, 12.0, 30.0, 10.0, 30.0]
-  List.filled_by(8, at => Row([
-    ("y", :number(ys[at])),
-    ("lb", :number(pounds[at])),
-    ("kg", :number(with_digits(pounds[at] / 2.20462, digits))),
-    ("arm", :category(["a", "b"][at % 2])),
-  ]))
+  List.filled_by(8, at => {
+    kg = with_digits(pounds[at] / 2.20462, digits)
+    row_of([("y", ys[at]), ("lb", pounds[at]), ("kg", kg)], [("arm", ["a", "b"][at % 2])])
+  })
 }
 
 test "an arm isn't taken for the noise in a copy that has 13 digits" {
@@ -52,15 +50,11 @@ fn random_trial(edit rng: random.Rng) -> List<Row> {
   var records = List<Row>()
   for subject, pounds in weights[..6 + rng.below(5)] {
     age = 20.0 + 50.0 * rng.float()
+    kg = with_digits(pounds / 2.20462, digits)
+    year = 2020.0 + age.floor()
     for _ in 0..visits {
-      records.push(Row([
-        ("y", :number(rng.normal())),
-        ("lb", :number(pounds)),
-        ("kg", :number(with_digits(pounds / 2.20462, digits))),
-        ("arm", :category(["a", "b"][subject % 2])),
-        ("age", :number(age)),
-        ("year", :number(2020.0 + age.floor())),
-      ]))
+      numbers = [("y", rng.normal()), ("lb", pounds), ("kg", kg), ("age", age), ("year", year)]
+      records.push(row_of(numbers, [("arm", ["a", "b"][subject % 2])]))
     }
   }
 
@@ -90,11 +84,11 @@ test "a short duration is still implied by a start and an end that were saved wi
   records = List.filled_by(count, _ => {
     start = 1.7e9 + 3600.0 * rng.float()
     duration = longest * rng.float()
-    Row([
-      ("y", :number(rng.normal())),
-      ("start", :number(with_digits(start, 15))),
-      ("end", :number(with_digits(start + duration, 15))),
-      ("duration", :number(duration)),
+    row_of([
+      ("y", rng.normal()),
+      ("start", with_digits(start, 15)),
+      ("end", with_digits(start + duration, 15)),
+      ("duration", duration),
     ])
   })
 

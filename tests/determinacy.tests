@@ -2,7 +2,7 @@
 
 import linfit { Comparison, Row }
 import random
-import ./helpers { agrees, fit_named, rounds_to, rows }
+import ./helpers { agrees, fit_named, rounds_to, row_of, rows }
 
 // Has a 1 for each mean that's determined, and after a space for each difference.
 fn pattern(comparison: Comparison) -> Text {
@@ -11,10 +11,9 @@ fn pattern(comparison: Comparison) -> Text {
   "{means.join("")} {differences.join("")}"
 }
 
-fn record(edit rng: random.Rng, g: Str, numbers: [(Text, F64)]) -> Row {
-  var row = Row([("y", :number(rng.normal())), ("g", :category(g))])
-  for (field, x) in numbers { row.values[field] = :number(x) }
-  row
+// Its outcome is only noise.
+fn record(edit rng: random.Rng, g: Str, numbers: [(Str, F64)]) -> Row {
+  row_of(numbers + [("y", rng.normal())], [("g", g)])
 }
 
 const many = 30_000

@@ -1,5 +1,5 @@
 import linfit { Model, Row, Term, categorical, fit, interaction, numeric }
-import ./helpers { rows }
+import ./helpers { row_of, rows }
 
 // Numbers of wildly different sizes, and ones that differ only in their last digits.
 data Number { digits: i8, power: i8, is_offset: Bool }
@@ -11,12 +11,7 @@ fn Number.value(self) -> F64 {
 }
 
 fn Point.row(self) -> Row {
-  Row([
-    ("y", :number(@y.value())),
-    ("x", :number(@x.value())),
-    ("z", :number(@z.value())),
-    ("g", :category("{@group}")),
-  ])
+  row_of([("y", @y.value()), ("x", @x.value()), ("z", @z.value())], [("g", "{@group}")])
 }
 
 fn is_sound(figure: F64?) -> Bool { figure.map(x => x.is_finite()) else true }

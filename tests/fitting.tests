@@ -1,5 +1,5 @@
-import linfit { Row, categorical, fit, interaction, numeric }
-import ./helpers { agrees, estimate, fit_named, redundant, rounds_to, rows }
+import linfit { categorical, fit, interaction, numeric }
+import ./helpers { agrees, estimate, fit_named, redundant, rounds_to, row_of, rows }
 import ./samples { longley_model, plant_model, plants }
 
 test "Longley's coefficients are the certified ones" {
@@ -84,7 +84,7 @@ test "a model that can't be fitted is refused" {
 
 test "categories are compared and sorted byte by byte, and an empty one counts" {
   pairs = [("north", 1.0), ("9", 4.0), ("", 7.0), ("North", 10.0), ("10", 15.0), ("north", 3.0)]
-  records = pairs.map(((g, y)) => Row([("y", :number(y)), ("g", :category(g))]))
+  records = pairs.map(((g, y)) => row_of([("y", y)], [("g", g)]))
   model = fit_named(records, "g")
   expect model.columns.map(column => column.label)
     == ["(intercept)", "g[]", "g[10]", "g[9]", "g[North]", "g[north]"]

@@ -18,6 +18,13 @@ fn value_of(word: Str) -> Value {
   if word.to_float() is some(x) { :number(x) } else { :category(word) }
 }
 
+pub fn row_of(numbers: [(Str, F64)], categories: [(Str, Str)] = []) -> Row {
+  var row = Row([])
+  for (field, x) in numbers { row.values[field] = :number(x) }
+  for (field, category) in categories { row.values[field] = :category(category) }
+  row
+}
+
 pub fn number_in(record: Row, field: Str) -> F64 {
   :number(x) = record.values[field] else panic("the field is numeric")
   x

@@ -1,5 +1,5 @@
-import linfit { Model, Row, categorical, fit, interaction, numeric }
-import ./helpers { agrees, rows }
+import linfit { Model, categorical, fit, interaction, numeric }
+import ./helpers { agrees, row_of, rows }
 import ./samples { longley_model }
 
 fn ranking(model: Model, count: Size) -> List<Int> {
@@ -48,9 +48,9 @@ test "in an exact fit, records are ranked by leverage" {
 
 test "ties keep their order, though rounding makes their distances differ" {
   origin = each(0, 1_800_000_000)
-  var text = "y x"
-  for at, y in [1, 2, 4, 2, 1] { text.add("\n{y} {origin + 600 * (at + 1)}") }
-  model = fit(rows(text), "y", [numeric("x")])
+  ys = [1.0, 2.0, 4.0, 2.0, 1.0]
+  records = List.filled_by(5, at => row_of([("y", ys[at]), ("x", F64(origin + 600 * (at + 1)))]))
+  model = fit(records, "y", [numeric("x")])
   expect agrees(model.influences[0].cooks_distance, 15.0 / 16.0, 1e-8)
 
   // A count that ends within a tie takes the earlier record.
@@ -65,9 +65,9 @@ test "distances that differ in the eighth digit aren't tied" {
 
 test "a long run of near ties doesn't carry a small distance ahead of a large one" {
   // Rounding may be 1% here, and each record is under 0.1% further out than the one before it.
-  records = List.filled_by(1200, at => Row([
-    ("y", :number((1.0 + F64(at / 3) / 1000.0) * if at % 2 == 0 { 1.0 } else { -1.0 })),
-    ("t", :number(1.8e9 + 1500.0 * F64(at % 3))),
+  records = List.filled_by(1200, at => row_of([
+    ("y", (1.0 + F64(at / 3) / 1000.0) * if at % 2 == 0 { 1.0 } else { -1.0 }),
+    ("t", 1.8e9 + 1500.0 * F64(at % 3)),
   ]))
 
   t = numeric("t")

@@ -3,7 +3,7 @@
 
 import linfit { Row }
 import random
-import ./helpers { agrees, fit_named, redundant }
+import ./helpers { agrees, fit_named, redundant, row_of }
 
 // The times are whole seconds, so adding an origin doesn't round them.
 data Reading { y: F64, start: F64, end: F64, warmth: F64, batch: Int }
@@ -24,14 +24,16 @@ fn random_readings(edit rng: random.Rng) -> List<Reading> {
 
 // `hours` is the start in other units, so it's implied only up to rounding.
 fn Reading.row(self, origin: F64) -> Row {
-  Row([
-    ("y", :number(@y)),
-    ("start", :number(origin + @start)),
-    ("end", :number(origin + @end)),
-    ("hours", :number((origin + @start) / 3600.0)),
-    ("warmth", :number(@warmth)),
-    ("g", :category("{@batch}")),
-  ])
+  row_of(
+    [
+      ("y", @y),
+      ("start", origin + @start),
+      ("end", origin + @end),
+      ("hours", (origin + @start) / 3600.0),
+      ("warmth", @warmth),
+    ],
+    [("g", "{@batch}")],
+  )
 }
 
 // In each of these, a product comes after its parts, and a rounded copy after its original.

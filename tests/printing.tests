@@ -1,8 +1,8 @@
 // A printed estimate and its interval have enough digits to be read beside the standard error.
 
-import linfit { Estimate, Row }
+import linfit { Estimate }
 import random
-import ./helpers { fit_named, rows }
+import ./helpers { fit_named, row_of, rows }
 
 const pressures = """
   y g
@@ -75,10 +75,10 @@ test "in any units, estimates and intervals reach the error's second digit" (see
   var rng = random.new(seed)
   unit = F64(10).powi([0, rng.below(13) - 6, rng.below(241) - 120][rng.below(3)])
   origins = [0, 1].map(_ => F64(rng.below(3) - 1) * F64(10).pow(15.5 * rng.float()).round())
-  records = List.filled_by(6, at => Row([
-    ("y", :number(unit * (origins[at / 3] + F64(at % 3 - 1)))),
-    ("g", :category("g{at / 3}")),
-  ]))
+  records = List.filled_by(6, at => {
+    y = unit * (origins[at / 3] + F64(at % 3 - 1))
+    row_of([("y", y)], [("g", "g{at / 3}")])
+  })
 
   model = fit_named(records, "g")
   if model.residual_sd == 0.0 { return }

@@ -3,19 +3,19 @@
 
 import linfit { Row, fit, interaction, numeric }
 import random
-import ./helpers { number_in }
+import ./helpers { number_in, row_of }
 
 // The duration is implied by the start and end, and the curve by the start and its square. Adding
 // the origin rounds both times.
 fn random_job(edit rng: random.Rng, origin: F64, span: F64) -> Row {
   share = rng.float()
   duration = rng.float()
-  Row([
-    ("y", :number(rng.normal())),
-    ("start", :number(origin + span * share)),
-    ("end", :number(origin + (span * share + duration))),
-    ("duration", :number(duration)),
-    ("curve", :number(4.0 * share * (1.0 - share))),
+  row_of([
+    ("y", rng.normal()),
+    ("start", origin + span * share),
+    ("end", origin + (span * share + duration)),
+    ("duration", duration),
+    ("curve", 4.0 * share * (1.0 - share)),
   ])
 }
 

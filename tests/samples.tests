@@ -1,7 +1,7 @@
 // Data sets that several test files share.
 
 import linfit { Model, Record, Row, Value }
-import ./helpers { rows }
+import ./helpers { row_of, rows }
 
 // Longley's employment data, whose columns are nearly dependent. NIST certifies its results.
 pub const longley = """
@@ -66,14 +66,11 @@ pub fn looms() -> List<Row> {
     [20, 21, 24, 17, 13, 15, 15, 16, 28],
   ]
 
-  var text = "breaks wool tension"
-  for cell, counts in breaks {
-    for count in counts {
-      text.add("\n{count} {["A", "B"][cell / 3]} {["L", "M", "H"][cell % 3]}")
-    }
-  }
-
-  rows(text)
+  List.filled_by(54, at => {
+    cell = at / 9
+    categories = [("wool", ["A", "B"][cell / 3]), ("tension", ["L", "M", "H"][cell % 3])]
+    row_of([("breaks", F64(breaks[cell][at % 9]))], categories)
+  })
 }
 
 // Most seniors are men, so sex seems to matter until grade is allowed for.

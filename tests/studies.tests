@@ -3,20 +3,21 @@
 import linfit { Model, Row, fit }
 import random
 import ./exact { Vector, column_of, independent }
-import ./helpers { categories_in, mapped, number_in, parse_terms, terms_for }
+import ./helpers { categories_in, mapped, number_in, parse_terms, row_of, terms_for }
 
 // The fields x and z are numeric, and g and h are categorical. A term is a list of fields.
 pub data Study { records: List<Row>, terms: List<List<Text>> }
 
 // Values are few, so that empty cells, lone categories and implied columns are all common.
 pub fn random_record(edit rng: random.Rng, spread: Int) -> Row {
-  Row([
-    ("y", :number(F64(rng.below(20)))),
-    ("x", :number(F64(rng.below(spread + 2) - 1))),
-    ("z", :number(F64(rng.below(spread)))),
-    ("g", :category("g{rng.below(spread)}")),
-    ("h", :category("h{rng.below(2)}")),
-  ])
+  row_of(
+    [
+      ("y", F64(rng.below(20))),
+      ("x", F64(rng.below(spread + 2) - 1)),
+      ("z", F64(rng.below(spread))),
+    ],
+    [("g", "g{rng.below(spread)}"), ("h", "h{rng.below(2)}")],
+  )
 }
 
 pub fn random_study(edit rng: random.Rng) -> Study {

@@ -1,28 +1,26 @@
 // Whole numbers are exact, so no rounding in them excuses leaving a column out.
 
 import linfit { Row }
-import ./helpers { estimate, fit_named, number_in, redundant, rounds_to, rows }
+import ./helpers { estimate, fit_named, number_in, redundant, rounds_to, row_of, rows }
 import ./samples { two_runs }
 
 fn jobs() -> List<Row> {
-  var text = "y start duration end"
-  for at, (duration, y) in [(2, 1), (9, 9), (4, 7), (7, 22), (1, 4), (8, 39), (3, 19), (10, 70)] {
-    start = 1_800_000_000 + 10_000 * at
-    text.add("\n{y} {start} {duration} {start + duration}")
-  }
-
-  rows(text)
+  durations = [2.0, 9.0, 4.0, 7.0, 1.0, 8.0, 3.0, 10.0]
+  ys = [1.0, 9.0, 7.0, 22.0, 4.0, 39.0, 19.0, 70.0]
+  List.filled_by(8, at => {
+    (start, duration) = (1.8e9 + 10_000.0 * F64(at), durations[at])
+    row_of([("y", ys[at]), ("start", start), ("duration", duration), ("end", start + duration)])
+  })
 }
 
 // Times in microseconds.
 fn calls(first_start: Int) -> List<Row> {
-  var text = "y start end"
-  for at, (duration, y) in [(10, 11), (80, 79), (30, 31), (90, 90), (20, 19), (60, 61)] {
+  durations = [10, 80, 30, 90, 20, 60]
+  ys = [11.0, 79.0, 31.0, 90.0, 19.0, 61.0]
+  List.filled_by(6, at => {
     start = first_start + 1_000_000 * at
-    text.add("\n{y} {start} {start + duration}")
-  }
-
-  rows(text)
+    row_of([("y", ys[at]), ("start", F64(start)), ("end", F64(start + durations[at]))])
+  })
 }
 
 test "a run's own slope isn't lost behind two near clocks, even beside a fractional field" {
@@ -60,7 +58,7 @@ test "a field that floats worked out from a whole one is redundant, whichever is
   records = List.filled_by(each(6, 300), at => {
     time = F64(1_700_000_000 + at * at * 37 % 3600)
     hours = [time / 3600.0, (time - 1.7e9) / 3600.0, time / 3600.0 - 1.7e9 / 3600.0][formula]
-    Row([("y", :number(F64(at % 5))), ("time", :number(time)), ("hours", :number(hours))])
+    row_of([("y", F64(at % 5)), ("time", time), ("hours", hours)])
   })
 
   (terms, later) = each(("time hours", "hours"), ("hours time", "time"))
