@@ -4,6 +4,7 @@
 
 import linfit { Value, categorical, interaction, numeric }
 import random
+import /test/checks { confirm }
 
 data Visit { cost: F64, age: F64, clinic: Int, ward: Int }
 
@@ -17,12 +18,6 @@ Visit is linfit.Record {
       else => none
     }
   }
-}
-
-data Failed { what: Text }
-
-fn confirm(holds: Bool, what: Str) {
-  if not holds { fail Failed { what } }
 }
 
 // If `is_nested`, each clinic has one ward. Most columns are then empty, so the fit is quick.

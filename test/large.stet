@@ -2,6 +2,7 @@
 
 import linfit { Value, categorical, interaction, numeric }
 import random
+import ./checks { confirm }
 
 data Sale { amount: F64, start: F64, duration: F64, shop: Int, clerk: Int }
 
@@ -29,12 +30,6 @@ fn sales(rows: Size, shops: Size) -> List<Sale> {
     amount = 2.0 * duration + F64(clerk % 7) + noise
     Sale { amount, start: 1.8e9 + 86400.0 * rng.float(), duration, shop: clerk / 2, clerk }
   })
-}
-
-data Failed { what: Text }
-
-fn confirm(holds: Bool, what: Str) {
-  if not holds { fail Failed { what } }
 }
 
 fn try_size(rows: Size, shops: Size) {
