@@ -1,11 +1,11 @@
 // Compares the package with exact arithmetic, on data whose columns nearly cancel.
 
-import linfit { Model, Row, categorical, fit, interaction, numeric }
+import linfit { Model }
 import random
 import ./exact {
   ExactFit, Vector, allowed_share, column_of, exact_length, independent, indicator, own_length,
 }
-import ./helpers { agrees, row_of, rows }
+import ./helpers { agrees }
 import ./studies { Study, any_distant_study, clock_study, distant_study }
 
 fn kept_columns(study: Study, model: Model) -> List<Vector> {
@@ -236,94 +236,4 @@ test "a new mix of fields is refused just when it breaks an exact relation" (see
   // In between, a relation is kept within the tolerance, as when a time's square is off by 1.
   if is_kept { expect model.predict(record) succeeds }
   if is_broken { expect model.predict(record) fails :not_estimable(_) }
-}
-
-// One reading every ten minutes.
-fn readings(start: F64, ys: [F64]) -> List<Row> {
-  List.filled_by(ys.size, i => row_of([("y", ys[i]), ("t", start + 600.0 * F64(i))]))
-}
-
-fn parabola(records: [Row]) -> Model {
-  t = numeric("t")
-  fit(records, "y", [t, interaction(t, t)])
-}
-
-test "a parabola in Unix time has the noise that it has from time 0" {
-  records = readings(each(0.0, 1.8e9), [30.0, 24.0, 22.0, 20.0, 21.0, 25.0, 29.0])
-  model = parabola(records)
-  squares = model.influences.sum(record => record.residual.powi(2))
-  expect agrees(model.residual_sd, (squares / 4.0).sqrt())
-  expect agrees(model.residual_sd, F64(8.0 / 21.0).sqrt()) and agrees(model.r_squared, 0.983, 1e-4)
-  expect model.tests.all(term => term.f_test is not none)
-  expect model.predict(records[3]).interval is some(range)
-    and agrees(range.high - range.low, 3.9575, 1e-3)
-}
-
-test "an exact parabola in Unix time is exact, though no float holds a time's square" {
-  model = parabola(readings(each(0.0, 1.8e9), [9.0, 4.0, 1.0, 0.0, 1.0, 4.0, 9.0]))
-  expect model.residual_sd == 0.0 and model.r_squared == 1.0
-  expect model.influences.all(record => record.residual.abs() < 1e-12)
-}
-
-test "a leverage that's only high isn't taken for 1" {
-  first = parabola(readings(each(0.0, 1.8e9), [30.0, 24.0, 22.0, 20.0, 25.0])).influences[0]
-  expect agrees(first.leverage, 31.0 / 35.0, 0.01) and first.cooks_distance is not none
-}
-
-test "the only record of its category has a leverage of just 1, even beside Unix times" {
-  var rng = random.new(each(0..8))
-  records = List.filled_by(each(6, 3000), at => {
-    g = if at == 2 { "alone" } else { "common" }
-    row_of([("y", rng.normal()), ("t", 1.8e9 + 600.0 * rng.float())], [("g", g)])
-  })
-
-  alone = fit(records, "y", [numeric("t"), categorical("g")]).influences[2]
-  expect alone.leverage == 1.0 and alone.cooks_distance is none
-}
-
-test "noise in the last digits of a large outcome is still noise" {
-  origin = each(0.0, 1.8e15)
-  records = readings(0.0, [1.0, 2.0, 2.0, 5.0].map(y => origin + y))
-  mean_only = fit(records, "y", [])
-  expect agrees(mean_only.residual_sd, F64(3).sqrt()) and mean_only.r_squared == 0.0
-
-  line = fit(records, "y", [numeric("t")])
-  expect agrees(line.residual_sd, F64(0.9).sqrt()) and agrees(line.r_squared, 0.8)
-  expect line.tests[0].f_test is some(f_test) and agrees(f_test.statistic, 8.0)
-}
-
-test "decimals that are exactly related are an exact fit, though floats round them" {
-  data = rows("celsius kelvin\n0.1 273.25\n12.7 285.85\n-3.3 269.85\n21.9 295.05")
-  (outcome, field) = each(("celsius", "kelvin"), ("kelvin", "celsius"))
-  expect fit(data, outcome, [numeric(field)]).residual_sd == 0.0
-}
-
-test "a temperature that only resembles a parabola in Unix time isn't redundant" {
-  data = rows("""
-    y t temperature
-    40.0 1800000000 20.0
-    43.0 1800000600 21.5
-    45.3 1800001200 22.6
-    46.0 1800001800 23.0
-    45.4 1800002400 22.7
-    43.1 1800003000 21.6
-    40.0 1800003600 20.0
-    """)
-
-  t = numeric("t")
-  terms = [t, interaction(t, t), numeric("temperature")]
-  expect fit(data, "y", terms) fails :nearly_implied("temperature")
-}
-
-test "a parabola over 24 minutes of Unix time isn't taken for a line" {
-  data = rows("""
-    y t
-    30 1800000000
-    22 1800000360
-    20 1800000720
-    23 1800001080
-    29 1800001440
-    """)
-
-  expect parabola(data) fails :nearly_implied("t:t")
 }

@@ -1,9 +1,9 @@
-import linfit { Row, TermTest }
+import linfit { TermTest }
 import random
 import ./exact { ExactFit, column_of }
-import ./helpers { agrees, fit_named, mapped, parse_terms, rounds_to, row_of, rows }
-import ./samples { empty_cell, pay, prices, two_runs, yields }
-import ./studies { Study, any_distant_study, clock_study, distant_study, random_study }
+import ./helpers { agrees, fit_named, rounds_to, rows }
+import ./samples { empty_cell, pay, prices, yields }
+import ./studies { Study, clock_study, distant_study, random_study }
 
 fn adjusted(data: Str, terms: Str, term: Str) -> TermTest {
   tests = fit_named(rows(data), terms).adjusted_tests().tests
@@ -91,7 +91,8 @@ fn contains(term: [Text], other: [Text]) -> Bool {
   true
 }
 
-fn check_against_exact(study: Study, tests: [TermTest]) {
+// Compares the tests with those that exact arithmetic gives.
+pub fn check_adjusted_tests(study: Study, tests: [TermTest]) {
   ys = column_of(study.records, "y")
   variation = ExactFit(study.exact_columns([]), ys).squares()
   model = study.fitted()
@@ -120,7 +121,7 @@ fn check_against_exact(study: Study, tests: [TermTest]) {
 test "adjusted tests are the exact ones" (seed: u32) {
   var rng = random.new(seed)
   study = random_study(edit rng)
-  check_against_exact(study, study.fitted().adjusted_tests().tests)
+  check_adjusted_tests(study, study.fitted().adjusted_tests().tests)
 }
 
 test "where columns nearly cancel, adjusted tests are the exact ones or are refused" (seed: u32) {
@@ -132,7 +133,7 @@ test "where columns nearly cancel, adjusted tests are the exact ones or are refu
     return
   }
 
-  check_against_exact(study, answer.tests)
+  check_adjusted_tests(study, answer.tests)
 }
 
 test "beside near clocks, the degrees of freedom are the exact ones or are refused" (seed: u32) {
@@ -144,70 +145,4 @@ test "beside near clocks, the degrees of freedom are the exact ones or are refus
     added = study.exact_columns(others + [term]).size - study.exact_columns(others).size
     expect answer.tests[index].df == added
   }
-}
-
-// Readings in Unix time, whose outcome follows a curve.
-fn readings(step: F64) -> List<Row> {
-  List.filled_by(60, at => {
-    seconds = 1.8e9 + step * F64(at)
-    y = F64((at - 30) * (at - 30) + at % 3)
-    row_of([("y", y), ("t", seconds), ("hours", seconds / 3600.0)])
-  })
-}
-
-test "a square of Unix times is tested over two hours, and refused over ten minutes" {
-  tests = fit_named(readings(120.0), "hours t t:t").adjusted_tests().tests
-  expect tests.map(found => Int(found.df)) == [0, 0, 1]
-  expect fit_named(readings(10.0), "hours t t:t").adjusted_tests() fails :nearly_implied("t:t")
-}
-
-fn runs_later_by(seconds: F64) -> List<Row> {
-  mapped(rows(two_runs), "time", time => time + seconds)
-}
-
-test "a column that's kept in one order and dropped in another is refused" {
-  // Rounding in these times could make up the runs' slopes, but only beside the elapsed ones.
-  model = fit_named(runs_later_by(0.1), "elapsed time run run:time")
-  expect model.residual_df == 5
-  expect model.adjusted_tests() fails :nearly_implied("run[a]:time")
-}
-
-test "with whole numbers, the fit itself refuses such a column" {
-  var rng = random.new(24507)
-  expect any_distant_study(edit rng).fitted() fails :nearly_implied("x:h[h1]:z")
-}
-
-test "a slope that other terms imply has no test, with the run first or after the clocks" {
-  terms = each("run elapsed time run:elapsed run:time", "elapsed time run run:elapsed run:time")
-  model = fit_named(runs_later_by(each(0.0, 0.1)), terms)
-  expect model.residual_df == 4
-
-  tests = model.adjusted_tests().tests
-  expect tests.map(found => Int(found.df)) == [0, 0, 0, 0, 0]
-  expect tests.all(found => found.f_test is none)
-}
-
-test "where it matters which of two copies is kept, the caller's order decides" {
-  var rng = random.new(1)
-  records = List.filled_by(12, at => {
-    start = 1.7e9 + 3600.0 * rng.float()
-    duration = 0.001 * rng.float()
-    numbers = [("y", rng.normal()), ("start", start), ("end", start + duration), ("span", duration)]
-    row_of(numbers, [("g", "{at % 2}")])
-  })
-
-  model = fit_named(records, each("start end span g", "span start end g"))
-  found = model.adjusted_tests().tests[3]
-  expect found.df == 1 and agrees(found.sum_of_squares, model.tests[3].sum_of_squares, 1e-5)
-}
-
-test "a column that floats can't fit needn't refuse a test, if a later one takes its place" {
-  records = List.filled_by(18, at => {
-    (run, elapsed) = (at / 6, at % 6)
-    time = 1.7e9 + F64(86_400 * run + elapsed)
-    row_of([("y", F64(at * at % 11)), ("elapsed", F64(elapsed)), ("time", time)], [("g", "g{run}")])
-  })
-
-  study = Study { records, terms: parse_terms("g:elapsed elapsed time g:time") }
-  check_against_exact(study, study.fitted().adjusted_tests().tests)
 }

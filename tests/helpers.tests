@@ -13,6 +13,8 @@ pub fn rows(text: Str) -> List<Row> {
   })
 }
 
+pub fn one_row(text: Str) -> Row { rows(text)[0] }
+
 fn value_of(word: Str) -> Value {
   if word == "?" { return :missing }
   if word.to_float() is some(x) { :number(x) } else { :category(word) }

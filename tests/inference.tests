@@ -62,6 +62,12 @@ test "an exact fit has no tests, since there's no noise to compare with" {
   expect model.residual_sd == 0.0 and model.r_squared == 1.0
 }
 
+test "decimals that are exactly related are an exact fit, though floats round them" {
+  data = rows("celsius kelvin\n0.1 273.25\n12.7 285.85\n-3.3 269.85\n21.9 295.05")
+  (outcome, field) = each(("celsius", "kelvin"), ("kelvin", "celsius"))
+  expect fit(data, outcome, [numeric(field)]).residual_sd == 0.0
+}
+
 test "with no residual degrees of freedom, there are no standard errors" {
   model = fit(rows("y x\n1 1\n5 2"), "y", [numeric("x")])
   slope = model.columns[1].coefficient else panic("x varies")

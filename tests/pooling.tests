@@ -1,5 +1,5 @@
 import linfit { Model, Row, categorical, fit }
-import ./helpers { fit_named, rounds_to, rows }
+import ./helpers { fit_named, one_row, rounds_to, rows }
 
 const towns = """
   y town
@@ -83,7 +83,7 @@ test "(other) is unseen in a field where nothing was pooled" {
 
   g = each("(other)", "v")
   expect fit_named(rows(two_fields), "g h", 2)
-    .predict(rows("g h\n{g} u")[0]) fails linfit.RecordProblem.unseen_category("g", g)
+    .predict(one_row("g h\n{g} u")) fails linfit.RecordProblem.unseen_category("g", g)
 }
 
 test "every category may be rare" {
@@ -132,7 +132,7 @@ test "an interaction has columns for (other)" {
     "x:g[(other)] -0.5",
     "x:g[a] redundant",
   ]
-  expect rounds_to(model.predict(rows("g x\nb 4")[0]).value, "10.6667")
+  expect rounds_to(model.predict(one_row("g x\nb 4")).value, "10.6667")
   expect model.pooled(each("x", "y", "unused")).is_empty()
 }
 

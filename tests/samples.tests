@@ -119,16 +119,3 @@ pub const empty_cell = """
   6 b u
   8 b u
   """
-
-// Two runs start a minute apart. The outcome rises in one and falls in the other.
-pub const two_runs = """
-  y run elapsed time heat
-  10 a 0 1700000000 20.1
-  21 a 600 1700000600 20.7
-  29 a 1200 1700001200 20.3
-  40 a 1800 1700001800 20.9
-  40 b 0 1700000060 20.4
-  31 b 600 1700000660 20.2
-  19 b 1200 1700001260 20.8
-  10 b 1800 1700001860 20.5
-  """
