@@ -3,7 +3,7 @@ import random
 import ./exact { ExactFit, column_of }
 import ./helpers { agrees, fit_named, rounds_to, rows }
 import ./samples { empty_cell, pay, prices, yields }
-import ./studies { Study, clock_study, distant_study, random_study }
+import ./studies { Study, clock_study, fittable_distant_study, random_study }
 
 fn adjusted(data: Str, terms: Str, term: Str) -> TermTest {
   tests = fit_named(rows(data), terms).adjusted_tests().tests
@@ -126,7 +126,7 @@ test "adjusted tests are the exact ones" (seed: u32) {
 
 test "where columns nearly cancel, adjusted tests are the exact ones or are refused" (seed: u32) {
   var rng = random.new(seed)
-  study = distant_study(edit rng)
+  study = fittable_distant_study(edit rng)
   answer = study.fitted().adjusted_tests() catch :nearly_implied(_) {
     // Only products of Unix times come that near.
     expect study.numbers("x")[0] > 1e9 and study.terms.any(term => term.has("x") and term.size > 1)

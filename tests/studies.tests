@@ -30,20 +30,10 @@ pub fn random_study(edit rng: random.Rng) -> Study {
   Study { records, terms }
 }
 
-// A distant study, without any term that's refused as nearly implied.
-pub fn distant_study(edit rng: random.Rng) -> Study {
-  var study = any_distant_study(edit rng)
-  for term in replace(edit study.terms, []) {
-    study.terms.push(term)
-    _ = study.fitted() catch :nearly_implied(_) { _ = study.terms.pop() }
-  }
-
-  study
-}
-
 // Like random_study, but x and y may be far from 0, so that columns nearly cancel. The outcome
-// may also follow x closely or exactly. Every number is still whole.
-pub fn any_distant_study(edit rng: random.Rng) -> Study {
+// may also follow x closely or exactly. Every number is still whole, so its fit may be refused as
+// nearly implied.
+pub fn distant_study(edit rng: random.Rng) -> Study {
   var study = random_study(edit rng)
   x_origin = [0.0, 2027.0, 200_000.0, 1.8e9][rng.below(4)]
   x_step = [1.0, 601.0, 86_400.0][rng.below(3)]
@@ -60,6 +50,17 @@ pub fn any_distant_study(edit rng: random.Rng) -> Study {
   // Random terms seldom make a polynomial, whose columns cancel the most.
   powers: List<List<Text>> = [["x"], ["x", "x"]]
   study.terms = powers[..rng.below(3)] + study.terms
+  study
+}
+
+// A distant study, without the terms that would have its fit refused.
+pub fn fittable_distant_study(edit rng: random.Rng) -> Study {
+  var study = distant_study(edit rng)
+  for term in replace(edit study.terms, []) {
+    study.terms.push(term)
+    _ = study.fitted() catch :nearly_implied(_) { _ = study.terms.pop() }
+  }
+
   study
 }
 

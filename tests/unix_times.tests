@@ -8,7 +8,7 @@ import ./helpers {
   agrees, estimate, fit_named, mapped, number_in, one_row, parse_terms, redundant, rounds_to,
   row_of, rows,
 }
-import ./studies { Study, any_distant_study }
+import ./studies { Study, distant_study }
 
 // Two runs start a minute apart. The outcome rises in one and falls in the other.
 const two_runs = """
@@ -232,7 +232,7 @@ test "a column that's kept in one order and dropped in another is refused" {
 
 test "with whole numbers, the fit itself refuses such a column" {
   var rng = random.new(24507)
-  expect any_distant_study(edit rng).fitted() fails :nearly_implied("x:h[h1]:z")
+  expect distant_study(edit rng).fitted() fails :nearly_implied("x:h[h1]:z")
 }
 
 test "a slope that other terms imply has no test, with the run first or after the clocks" {

@@ -1,4 +1,4 @@
-// Compares the package with exact arithmetic, on data whose columns nearly cancel.
+// Compares the fit and its predictions with exact arithmetic, on data whose columns nearly cancel.
 
 import linfit { Model }
 import random
@@ -6,7 +6,7 @@ import ./exact {
   ExactFit, Vector, allowed_share, column_of, exact_length, independent, indicator, own_length,
 }
 import ./helpers { agrees }
-import ./studies { Study, any_distant_study, clock_study, distant_study }
+import ./studies { Study, clock_study, distant_study, fittable_distant_study }
 
 fn kept_columns(study: Study, model: Model) -> List<Vector> {
   kept = model.columns.filter(column => not column.is_redundant())
@@ -22,7 +22,7 @@ fn combined_length(columns: [Vector], made: ExactFit, values: Vector) -> F64 {
 
 test "a column is redundant just when the kept ones before it imply it exactly" (seed: u32) {
   var rng = random.new(seed)
-  study = distant_study(edit rng)
+  study = fittable_distant_study(edit rng)
   check_columns(study, study.fitted())
 }
 
@@ -69,7 +69,7 @@ fn has_nearly_implied_column(study: Study) -> Bool {
 
 test "a column is refused only if earlier ones nearly imply it, and don't exactly" (seed: u32) {
   var rng = random.new(seed)
-  study = any_distant_study(edit rng)
+  study = distant_study(edit rng)
   _ = study.fitted() catch :nearly_implied(label) {
     values = column_of(study.records, label)
     earlier = independent_before(study, label)
@@ -87,7 +87,7 @@ fn independent_before(study: Study, label: Str) -> List<Vector> {
 
 test "later terms never displace an earlier column, and a repeated term adds none" (seed: u32) {
   var rng = random.new(seed)
-  study = distant_study(edit rng)
+  study = fittable_distant_study(edit rng)
   kept = study.fitted().columns.map(column => not column.is_redundant())
 
   fewer = Study { ..study, terms: study.terms[..rng.below(study.terms.size + 1)] }.fitted()
@@ -112,7 +112,7 @@ test "a residual 24 digits below the outcome is still measured" { check_residual
 
 fn check_residuals(seed: u32) {
   var rng = random.new(seed)
-  study = distant_study(edit rng)
+  study = fittable_distant_study(edit rng)
   model = study.fitted()
   columns = kept_columns(study, model)
   ys = column_of(study.records, "y")
@@ -142,7 +142,7 @@ fn check_residuals(seed: u32) {
 
 test "each coefficient is the exact one" (seed: u32) {
   var rng = random.new(seed)
-  study = distant_study(edit rng)
+  study = fittable_distant_study(edit rng)
   model = study.fitted()
   columns = kept_columns(study, model)
   ys = column_of(study.records, "y")
@@ -158,7 +158,7 @@ test "each coefficient is the exact one" (seed: u32) {
 
 test "leverages and standard errors lose only the digits that the columns cancel" (seed: u32) {
   var rng = random.new(seed)
-  study = distant_study(edit rng)
+  study = fittable_distant_study(edit rng)
   model = study.fitted()
   columns = kept_columns(study, model)
   allowed = allowed_share(columns)
@@ -178,7 +178,7 @@ test "leverages and standard errors lose only the digits that the columns cancel
 
 test "each term's sum of squares loses only the digits that the columns cancel" (seed: u32) {
   var rng = random.new(seed)
-  study = distant_study(edit rng)
+  study = fittable_distant_study(edit rng)
   model = study.fitted()
   columns = kept_columns(study, model)
   ys = column_of(study.records, "y")
@@ -195,7 +195,7 @@ test "each term's sum of squares loses only the digits that the columns cancel" 
 
 test "a record that was fitted is predicted, with the exact fitted value" (seed: u32) {
   var rng = random.new(seed)
-  study = distant_study(edit rng)
+  study = fittable_distant_study(edit rng)
   model = study.fitted()
   columns = kept_columns(study, model)
   ys = column_of(study.records, "y")
@@ -209,7 +209,7 @@ test "a record that was fitted is predicted, with the exact fitted value" (seed:
 
 test "a new mix of fields is refused just when it breaks an exact relation" (seed: u32) {
   var rng = random.new(seed)
-  study = distant_study(edit rng)
+  study = fittable_distant_study(edit rng)
   model = study.fitted()
   var record = copy study.records[0]
   for field in ["x", "z", "g", "h"] {

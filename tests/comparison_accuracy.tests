@@ -5,7 +5,7 @@ import linfit { Estimate, Row }
 import random
 import ./exact { ExactFit, Vector, allowed_share, column_of, indicator }
 import ./helpers { agrees, categories_in }
-import ./studies { Study, distant_study, random_study }
+import ./studies { Study, fittable_distant_study, random_study }
 
 data Question { field: Text, fixed: Row }
 
@@ -102,7 +102,7 @@ test "means and differences are the exact ones, and have figures just when deter
 }
 
 test "where columns nearly cancel, only standard errors lose digits" (seed: u32) {
-  var rng = random.new(seed), study = distant_study(edit rng)
+  var rng = random.new(seed), study = fittable_distant_study(edit rng)
   question = random_question(edit rng, edit study)
   _ = study.fitted() catch :nearly_implied(_) { return }
   check_against_exact(study, question, 10.0 * allowed_share(study.exact_columns(study.terms)))
