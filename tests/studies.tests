@@ -31,7 +31,7 @@ pub fn random_study(edit rng: random.Rng) -> Study {
 }
 
 // Like random_study, but x and y may be far from 0, so that columns nearly cancel. The outcome
-// may also follow x closely or exactly. Every number is still whole, so its fit may be refused as
+// may also follow x closely or exactly. Every number is still whole. Its fit may be refused as
 // nearly implied.
 pub fn distant_study(edit rng: random.Rng) -> Study {
   var study = random_study(edit rng)
