@@ -116,7 +116,7 @@ fn FullModel.refit(self, term: Term, order: [Term]) -> Proposal fails FitError {
 
 // A refit should keep no more columns than the full model, and just as many if it has every term.
 // Otherwise one is so near the tolerance that the order decides it, and this returns its label.
-fn FullModel.disputed_column(self, term: Term, kept: [Text]) -> Text? {
+fn FullModel.disputed_column(self, term: Term, kept: [Str]) -> Text? {
   has_every_term = @terms.all(other => term.contains(other) or not other.contains(term))
   if kept.size == @solution.rank() or (kept.size < @solution.rank() and not has_every_term) {
     return none
@@ -126,12 +126,12 @@ fn FullModel.disputed_column(self, term: Term, kept: [Text]) -> Text? {
 }
 
 // The labels of the tested term's own kept columns.
-fn own_labels(refit: Confirmed) -> List<Text> {
+fn own_labels(refit: Confirmed) -> List<Str> {
   kept_labels(refit.design, refit.solution, refit.design.last_term_start())
 }
 
 // Returns the last label that the longer list has more often, or none if neither is longer.
-fn surplus_label(a: [Text], b: [Text]) -> Text? {
+fn surplus_label(a: [Str], b: [Str]) -> Text? {
   if a.size == b.size { return none }
 
   (more, fewer) = if a.size > b.size { (a, b) } else { (b, a) }

@@ -43,8 +43,15 @@ pub fn Observations.add(edit self, values: [Value]) {
   }
 }
 
-// The outcome's name, and then that of each field that a term uses.
-pub fn Observations.field_names(self) -> List<Text> { @fields.keys() }
+// Returns the fields whose names and numbers pass the test. The outcome counts as one.
+pub fn Observations.fields_where(self, passes: fn(Str, [F64]) -> Bool) -> Set<Text> {
+  var names = Set<Text>()
+  for name, field in @fields {
+    if passes(name, field.numbers) { names.add(name) }
+  }
+
+  names
+}
 
 // Returns a field's number in each record. It's empty for a categorical field.
 pub fn Observations.numbers(self, field: Str) -> [F64] {
@@ -56,8 +63,7 @@ pub fn Observations.numbers(self, field: Str) -> [F64] {
 // The size of a field's largest number, and how far its greatest is from its least.
 pub data Extent { largest: F64, range: F64 }
 
-pub fn Observations.extent(self, field: Str) -> Extent {
-  numbers = @numbers(field)
+pub fn Extent.of(numbers: [F64]) -> Extent {
   var low = numbers[0], high = numbers[0]
   for x in numbers {
     low = min(low, x)

@@ -34,7 +34,7 @@ fn Difficulty.of(term: Term, observations: Observations, rounded: Set<Text>) -> 
   for factor in term.factors {
     if factor.kind == :categorical { continue }
 
-    Extent { largest, range } = observations.extent(factor.field)
+    Extent { largest, range } = Extent.of(observations.numbers(factor.field))
     difficulty.numbers += 1
     if range > 0.0 { difficulty.shared_bits += (largest / range).frexp().1 }
     difficulty.rounded += Int(rounded.has(factor.field))

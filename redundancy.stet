@@ -85,8 +85,11 @@ fn Proposal.grounds(self, observations: Observations) -> Grounds fails FitError 
   inexact = doubtful.filter(column => among_related[column])
   if inexact.is_empty() { return :implied_exactly }
 
-  rounded = rounding.rounded_fields(observations).keys()
-  shares = Map.of(rounded, field => (field, rounding.share_in_fit(observations, field)))
+  var shares = Map<Text, F64>()
+  for field in rounding.rounded_fields(observations) {
+    shares[field] = rounding.share_in_fit(observations.numbers(field))
+  }
+
   unexcused = inexact.filter(column => not @solution.has_excuse(column, @matrix, shares))
   is_any_excused = unexcused.size < inexact.size
 
@@ -121,11 +124,11 @@ fn Proposal.exactly_kept(self, observations: Observations) -> List<Bool> {
 
 fn refusal(design: Design, column: Size) -> FitError { :nearly_implied(design.labels[column]) }
 
-pub fn Proposal.kept_labels(self) -> List<Text> { kept_labels(@design, @solution) }
+pub fn Proposal.kept_labels(self) -> List<Str> { kept_labels(@design, @solution) }
 
 // The labels of the columns that were kept, from `start` on.
-pub fn kept_labels(design: Design, solution: Solution, start: Size = 0) -> List<Text> {
-  var labels = List<Text>()
+pub fn kept_labels(design: Design, solution: Solution, start: Size = 0) -> List<Str> {
+  var labels = List<Str>()
   for column in start..design.labels.size {
     if solution.is_kept(column) { labels.push(design.labels[column]) }
   }

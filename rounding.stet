@@ -7,36 +7,31 @@ import ./records { Row }
 // Returns the fields that may have been rounded, in a record or in a comparison's fixed values.
 // Every other field is exact.
 pub fn rounded_fields(observations: Observations, fixed: Row = Row([])) -> Set<Text> {
-  var rounded = Set<Text>()
-  for field in observations.field_names() {
-    if observations.numbers(field).any(may_be_rounded)
-        or (fixed.values.get(field) is some(:number(x)) and may_be_rounded(x)) {
-      rounded.add(field)
-    }
-  }
-
-  rounded
+  observations.fields_where((field, numbers) => {
+    numbers.any(may_be_rounded)
+      or (fixed.values.get(field) is some(:number(x)) and may_be_rounded(x))
+  })
 }
 
 // Floats hold every whole number up to 2^53, so those are taken as they are.
 fn may_be_rounded(x: F64) -> Bool { x != x.round() or x.abs() > F64(1 << 53) }
 
 // The share of its values that a fit lets a rounded field be off by.
-pub fn share_in_fit(observations: Observations, field: Str) -> F64 {
-  visible = visible_rounding(observations, field) else return fit_field_share
+pub fn share_in_fit(numbers: [F64]) -> F64 {
+  visible = visible_rounding(numbers) else return fit_field_share
   max(visible, fit_field_share)
 }
 
 // A difference of larger numbers, such as time / 3600 - start / 3600, is off by its last binary
 // place, which shows in the zeros after that. Returns a few such places as a share of the largest
 // number, or none if they're so coarse that they must be meant, as halves are.
-fn visible_rounding(observations: Observations, field: Str) -> F64? {
+fn visible_rounding(numbers: [F64]) -> F64? {
   var place = F64.infinity()
-  for x in observations.numbers(field) {
+  for x in numbers {
     if x != 0.0 { place = min(place, last_place(x)) }
   }
 
-  Extent { largest, range } = observations.extent(field)
+  Extent { largest, range } = Extent.of(numbers)
   is_accidental = place <= coarsest_accidental_place * range
   if is_accidental { accidental_places * place / largest } else { none }
 }
