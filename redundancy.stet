@@ -1,6 +1,7 @@
 // Solves a design, and decides which of its columns are redundant. This is the whole rule.
 //
-// The factoring proposes to leave out each column that the kept ones before it make up, to within
+// A column of zeros is redundant, and so is any that comes after as many kept columns as rows. The
+// factoring also proposes to leave out each column that the kept ones before it make up, to within
 // a tolerance of their lengths. Nearness isn't enough, so such a column is redundant only if:
 //
 // - earlier columns imply it exactly (exactness.stet), or
